@@ -1,0 +1,95 @@
+// The crystal as corners, edges and faces.
+import vectors { vec3 }
+import ./family { Facet, Family }
+import ./lattice { Lattice, V3 }
+import ./outline { Outline, Point }
+import ./symmetry { Symmetry }
+
+// Seen from outside, the corners go counterclockwise, and edges[i] leaves from corners[i].
+pub data Face { facet: Facet, normal: V3, corners: List<Int>, edges: List<Int> }
+
+// An edge runs between two corners, and has a face on each side.
+pub data Edge { from: Int, to: Int, left: Int, right: Int }
+
+pub fn Edge.across(self, face: Int) -> Int {
+  if face == @left { @right } else { @left }
+}
+
+fn Edge.has_two_faces(self, count: Int) -> Bool { 0 <= @left < @right < count }
+
+pub type Solid {
+  pub readonly corners: List<V3>,
+  pub readonly edges: List<Edge>,
+  pub readonly faces: List<Face>,
+}
+  claim @corners.size - @edges.size + @faces.size == 2
+  claim every edge in @edges { 0 <= edge.left < edge.right < @faces.size }
+
+// Cuts the solid from the families' planes, in units of a cell. Returns none if they leave it open
+// on some side, as a prism with no ends does.
+pub fn cut(symmetry: Symmetry, axes: Lattice, families: [Family]) -> Solid? {
+  claim if result is some(solid) {
+    family.is_symmetric(solid.faces.map(it => it.facet), symmetry)
+  }
+
+  facets = family.showing(symmetry, families)
+  planes = facets.map(facet => facet.plane)
+  if planes.is_empty() { return none }
+
+  var mesh = Mesh {}
+  for i, facet in facets {
+    invariant mesh.faces.map(it => it.facet) == facets[..i]
+
+    found = Outline(facet.plane, planes)
+    if found.is_endless() { return none }
+    mesh.add(facet, axes.normal(facet.plane.facing), found.corners())
+  }
+
+  mesh.finish(axes)
+}
+
+pub fn Solid.points(self, face: Int) -> List<V3> { @faces[face].corners.map(i => @corners[i]) }
+
+pub fn Solid.area(self, face: Int) -> F64 {
+  points = @points(face)
+  var doubled = 0.0
+  for i, point in points {
+    doubled += point.cross(points[(i + 1) % points.size]).dot(@faces[face].normal)
+  }
+
+  doubled / 2.0
+}
+
+// Faces that are being joined up, by the corners and edges that they share.
+type Mesh {
+  corners: Map<Point, Int> = Map(),
+  edges: Map<(Int, Int), Edge> = Map(),
+  faces: List<Face> = [],
+}
+
+fn Mesh.add(edit self, facet: Facet, normal: V3, points: [Point]) {
+  corners = points.map(point => @corners.position_or_insert(point, 0))
+  face = @faces.size
+  var edges = List<Int>()
+  for i, from in corners {
+    to = corners[(i + 1) % corners.size]
+    edge = Edge { from, to, left: face, right: face }
+    position = @edges.position_or_insert((min(from, to), max(from, to)), edge)
+    @edges.value_at(position).right = face
+    edges.push(position)
+  }
+
+  @faces.push(Face { facet, normal, corners, edges })
+}
+
+fn Mesh.finish(take self, axes: Lattice) -> Solid {
+  to_space = axes.axes()
+  corners =
+    @corners.keys().map(it => to_space.apply(vec3(F64(it.x), F64(it.y), F64(it.z)) / F64(it.w)))
+  edges = @edges.values()
+
+  // Exact outlines always join up, so only a bug could fail either of these.
+  if corners.size - edges.size + @faces.size != 2 { panic("the solid breaks Euler's rule") }
+  if not edges.all(edge => edge.has_two_faces(@faces.size)) { panic("the solid has a loose edge") }
+  Solid { corners, edges, faces: @faces }
+}

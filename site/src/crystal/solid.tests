@@ -1,0 +1,92 @@
+import extra/space { Mat3 }
+import ./miller { Miller }
+import ./samples { Sample, cut_cube, sample }
+
+fn counts(solid: Solid) -> (Int, Int, Int) {
+  (solid.corners.size, solid.edges.size, solid.faces.size)
+}
+
+fn family_of(h: Int, k: Int, l: Int, layers: family.Layers) -> Family {
+  Family { facing: Miller(h, k, l), layers }
+}
+
+test "a cube loses its corners and becomes an octahedron, changing at exactly the right layers" {
+  expect counts(cut_cube(180)) == (8, 12, 6)
+  expect counts(cut_cube(179)) == (24, 36, 14)
+  expect counts(cut_cube(121)) == (24, 36, 14)
+  expect counts(cut_cube(120)) == (12, 24, 14)
+  expect counts(cut_cube(61)) == (24, 36, 14)
+  expect counts(cut_cube(60)) == (6, 12, 8)
+}
+
+test "faces that leave a side open make no solid" {
+  expect cut(:oh, :cube, []) is none
+  expect cut(:d6h, :beryl, [family_of(1, 0, 0, 60)]) is none
+  expect cut(:c4v, :zircon, [family_of(1, 0, 1, 60)]) is none
+  expect cut(:c4v, :zircon, [family_of(1, 0, 1, 60), family_of(0, 0, -1, 9)]).map(counts)
+    == (5, 8, 5)
+}
+
+test "a family that's given twice makes its faces once" {
+  expect cut(:oh, :cube, [family_of(1, 0, 0, 60), family_of(0, 1, 0, 60)]).map(counts) == (8, 12, 6)
+}
+
+test "the steepest faces at the most layers still close" {
+  expect cut(:d6h, :beryl, [family_of(9, 8, 1, 9999)]).map(counts) == (14, 36, 24)
+}
+
+// Every plane, as a unit normal and a distance.
+fn planes_of(given: Sample) -> List<(V3, F64)> {
+  given.families.flat_map(it => {
+    distance = F64(it.layers) * given.axes.spacing(it.facing)
+    given.symmetry.related(it.facing).map(facing => (given.axes.normal(facing), distance))
+  })
+}
+
+// The slow, plain way: try every three planes, and keep the points that no plane cuts off.
+fn model_corners(planes: [(V3, F64)]) -> List<V3> {
+  var found = List<V3>()
+  for i, a in planes {
+    for j, b in planes[..i] {
+      for c in planes[..j] {
+        rows = Mat3 { x: a.0, y: b.0, z: c.0 }.transpose()
+        if rows.determinant().abs() < 1e-9 { continue }
+        point = (rows.inverse() else continue).apply(vec3(a.1, b.1, c.1))
+        is_inside = planes.all(plane => plane.0.dot(point) <= plane.1 + 1e-8)
+        if is_inside and found.all(it => (it - point).length() > 1e-6) { found.push(point) }
+      }
+    }
+  }
+
+  found
+}
+
+// An open solid runs on forever along some line that two of its planes are parallel to.
+fn model_is_open(planes: [(V3, F64)]) -> Bool {
+  lines = planes.flat_map(a => planes.map(b => a.0.cross(b.0))).filter(it => it.length() > 1e-9)
+  lines.is_empty() or lines.any(line => planes.all(plane => plane.0.dot(line) < 1e-12))
+}
+
+test "the corners are those that a slow search finds" (group: Symmetry, seed: u32) {
+  given = sample(group, seed, if group.system == :cubic { 2 } else { 5 })
+  planes = planes_of(given)
+  expect (given.cut() is none) == model_is_open(planes)
+  made = given.cut() else return
+  expected = model_corners(planes)
+  expect made.corners.size == expected.size
+  expect made.corners.all(corner => expected.any(it => (it - corner).length() < 1e-5))
+}
+
+test "related faces show together, all with the same area" (group: Symmetry, seed: u32) {
+  made = sample(group, seed, 8).cut() else return
+  areas =
+    Map.of_pairs(List.filled_by(made.faces.size, i => (made.faces[i].facet.plane, made.area(i))))
+  expect areas.size == made.faces.size
+  for plane, area in areas {
+    expect area > 0.0
+    for move in group.moves {
+      image = outline.Plane { ..plane, facing: move.apply(plane.facing) }
+      expect areas[image].is_near(area, 1e-7 * (1.0 + area))
+    }
+  }
+}
