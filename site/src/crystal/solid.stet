@@ -60,6 +60,16 @@ pub fn Solid.area(self, face: Int) -> F64 {
   doubled / 2.0
 }
 
+// The distance between the two corners that are farthest apart.
+pub fn Solid.diameter(self) -> F64 {
+  var squared = 0.0
+  for i, corner in @corners {
+    for other in @corners[..i] { squared = max(squared, (corner - other).length_squared()) }
+  }
+
+  squared.sqrt()
+}
+
 // Faces that are being joined up, by the corners and edges that they share.
 type Mesh {
   corners: Map<Point, Int> = Map(),

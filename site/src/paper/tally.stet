@@ -1,0 +1,41 @@
+// What it means for a net to be complete. Only claims use these.
+import ../crystal/solid { Edge, Solid }
+import ./piece { Part, Piece }
+
+pub spec fn copies(pieces: [Piece], face: Int) -> Int {
+  pieces.sum(it => it.parts.count(part => part.shows(face)))
+}
+
+// How many folds and tabs there are for an edge.
+pub spec fn joints(pieces: [Piece], edge: Int) -> Int {
+  pieces.sum(it => it.parts.count(part => part.joins(edge)))
+}
+
+// Every face is there once, and every edge is either one fold or else cut, with exactly one tab.
+pub spec fn is_complete(pieces: [Piece], model: Solid) -> Bool {
+  (every face in 0..model.faces.size { copies(pieces, face) == 1 })
+    and (every edge in 0..model.edges.size { joints(pieces, edge) == 1 })
+}
+
+pub spec fn one_if(condition: Bool) -> Int {
+  if condition { 1 } else { 0 }
+}
+
+// An edge gets its fold or its tab when the second of its faces is laid.
+pub spec fn is_closed(edge: Edge, is_laid: [Bool]) -> Bool {
+  is_laid[edge.left] and is_laid[edge.right]
+}
+
+// The parts are just those for the faces and edges that were laid between `before` and `after`.
+pub spec fn accounts_for(parts: [Part], model: Solid, before: [Bool], after: [Bool]) -> Bool {
+  before.size == model.faces.size
+    and after.size == model.faces.size
+    and (every face in 0..model.faces.size {
+      parts.count(part => part.shows(face)) == one_if(after[face]) - one_if(before[face])
+    })
+    and (every index in 0..model.edges.size {
+      parts.count(part => part.joins(index))
+        == one_if(is_closed(model.edges[index], after))
+          - one_if(is_closed(model.edges[index], before))
+    })
+}

@@ -1,0 +1,83 @@
+import ../crystal/samples { cut_cube, sample }
+import ../crystal/symmetry { Symmetry }
+import ./polygon { Polygon, V2 }
+import ./stencil { ModelSize }
+
+fn parts_of(pieces: [Piece]) -> List<Part> { pieces.flat_map(it => it.parts) }
+
+test "a small cube is one piece with seven tabs, and a large one splits" {
+  cube = cut_cube(180)
+  small = unfold(cube, Stencils(cube, 60), 0, :longest)
+  expect small.size == 1 and parts_of(small).count(it => it.is_tab()) == 7
+
+  // Its sides are 92 mm, so no three faces fit on a sheet with their tabs.
+  large = unfold(cube, Stencils(cube, 160), 0, :longest)
+  expect large.size == 3 and parts_of(large).count(it => it.is_tab()) == 9
+}
+
+// This finds an overlap by clipping one shape to the other, which isn't how `are_apart` does.
+fn shared_area(a: Polygon, b: Polygon) -> F64 {
+  var points = copy a.points
+  for side in 0..b.points.size {
+    (from, to) = b.side(side)
+    var kept = List<V2>()
+    for i, point in points {
+      next = points[(i + 1) % points.size]
+      (here, there) = ((to - from).cross(point - from), (to - from).cross(next - from))
+      if here > 0.0 { kept.push(point) }
+      if (here > 0.0) != (there > 0.0) { kept.push(point.mix(next, here / (here - there))) }
+    }
+
+    if kept.is_empty() { return 0.0 }
+    points = kept
+  }
+
+  Polygon(points).area()
+}
+
+fn expect_attached(part: Part, earlier: [Part], model: Solid, stencils: Stencils) {
+  (edge, holder, side) = match part.role {
+    :root => return
+    :hinged(edge) => (edge, model.edges[edge].across(part.face), stencils.side(part.face, edge))
+    :tab(edge) => (edge, part.face, 0)
+  }
+
+  neighbor = earlier.first_where(it => it.shows(holder)) else panic("it hangs from nothing")
+  (from, to) = neighbor.shape.side(stencils.side(holder, edge))
+  (start, end) = part.shape.side(side)
+  expect (start - to).length() < 1e-4 and (end - from).length() < 1e-4
+}
+
+fn expect_true_shape(part: Part, model: Solid, scale: F64) {
+  (real, flat) = (model.points(part.face), part.shape.points)
+  expect part.shape.area() > 0.0
+  for i in 0..real.size {
+    for j in 0..i {
+      expect (flat[i] - flat[j]).length().is_near((real[i] - real[j]).length() * scale, 1e-6)
+    }
+  }
+}
+
+test "any net has true faces, hangs together and never overlaps" (
+  group: Symmetry,
+  seed: u32,
+  size: ModelSize,
+  order: Order,
+) {
+  model = sample(group, seed, 8).cut() else return
+  stencils = Stencils(model, size)
+  scale = F64(size) / model.diameter()
+  pieces = unfold(model, stencils, Int(seed) % model.faces.size, order)
+  for each_piece in pieces {
+    for i, part in each_piece.parts {
+      expect (part.role == :root) == (i == 0)
+      expect_attached(part, each_piece.parts[..i], model, stencils)
+      if not part.is_tab() { expect_true_shape(part, model, scale) }
+      for other in each_piece.parts[..i] { expect shared_area(part.shape, other.shape) < 0.05 }
+    }
+  }
+
+  tabs = parts_of(pieces).filter(it => it.is_tab())
+  expect tabs.size == model.corners.size + pieces.size - 2
+  expect tabs.all(it => it.shape.area() > 0.0)
+}
