@@ -70,6 +70,15 @@ pub fn Solid.diameter(self) -> F64 {
   squared.sqrt()
 }
 
+pub fn Solid.shortest_edge(self) -> F64 {
+  var shortest = F64.infinity()
+  for edge in @edges {
+    shortest = min(shortest, (@corners[edge.to] - @corners[edge.from]).length())
+  }
+
+  shortest
+}
+
 // Faces that are being joined up, by the corners and edges that they share.
 type Mesh {
   corners: Map<Point, Int> = Map(),

@@ -23,6 +23,11 @@ pub fn Polygon.side(self, index: Int) -> (V2, V2) {
   (@points[index], @points[(index + 1) % @points.size])
 }
 
+pub fn Polygon.length(self, side: Int) -> F64 {
+  (from, to) = @side(side)
+  (to - from).length()
+}
+
 pub fn Polygon.area(self) -> F64 {
   var doubled = 0.0
   for i in 0..@points.size {

@@ -38,6 +38,11 @@ pub fn Frame.locate(self, point: V2) -> V2 {
   vectors.vec2(@right.dot(point), @down.dot(point)) - @corner
 }
 
+// The same box, with its top left corner at x, y.
+pub fn Frame.moved(self, x: Int, y: Int) -> Frame {
+  Frame { ..self, corner: @corner - vectors.vec2(F64(x), F64(y)) }
+}
+
 pub fn Span.fits(self) -> Bool {
   for step in 0..steps / 2 {
     if @frame(step) is not none { return true }

@@ -70,10 +70,8 @@ fn offers_around(grown: Piece, parent: Int, model: Solid, order: Order) -> List<
   part = grown.parts[parent]
   edges = model.faces[part.face].edges
   List.filled_by(edges.size, side => {
-    (from, to) = part.shape.side(side)
-
     // Lengths are rounded so that like edges tie, and the earliest offer wins a tie.
-    length = ((to - from).length() * 10.0).round().to_int_clamped(0, 9999)
+    length = (part.shape.length(side) * 10.0).round().to_int_clamped(0, 9999)
     Offer { parent, edge: edges[side], rank: if order == :longest { -length } else { 0 } }
   })
 }

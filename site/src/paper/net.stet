@@ -1,0 +1,92 @@
+// The finished net: the best of several unfoldings, with its tabs numbered, laid out on sheets.
+import ../crystal/solid { Solid }
+import ./packing { Spot }
+import ./piece { Part, Piece }
+import ./sheet { Sheet }
+import ./span { Frame }
+import ./stencil { ModelSize, Stencils }
+import ./tally { is_complete }
+import ./unfold { Order, unfold }
+
+// The search stops after laying about this many faces, so that the net keeps up with a slider.
+const effort = 500
+
+pub data Net { sheets: List<Sheet>, pieces: Int, tabs: Int, shortest_edge: F64 }
+
+// A cut edge: its number, and the face that carries its tab.
+data Seam { number: Int, holder: Int }
+
+pub fn Net.new(model: Solid, size: ModelSize) -> Net {
+  pieces = best_pieces(model, size)
+  seams = number_seams(pieces)
+  var sheets = List<Sheet>()
+  for i, spot in spots_for(pieces) {
+    if spot.sheet == sheets.size { sheets.push(Sheet {}) }
+    frame = pieces[i].frame().moved(spot.x, spot.y)
+    for part in pieces[i].parts { draw(edit sheets[spot.sheet], part, frame, model, seams) }
+  }
+
+  shortest_edge = model.shortest_edge() * F64(size) / model.diameter()
+  Net { sheets, pieces: pieces.size, tabs: seams.size, shortest_edge }
+}
+
+// Returns the pieces of the handiest unfolding that it finds, with the tallest first.
+fn best_pieces(model: Solid, size: ModelSize) -> List<Piece> {
+  claim is_complete(result, model)
+
+  stencils = Stencils(model, size)
+  count = model.faces.size
+  tries = (effort / count).clamp(1, min(2 * count, 20))
+  var best = tallest_first(unfold(model, stencils, 0, :longest))
+  var least = trouble(best)
+  for attempt in 1..tries {
+    order = if attempt % 2 == 0 { Order.longest } else { Order.nearest }
+    pieces = tallest_first(unfold(model, stencils, attempt * count / tries, order))
+    found = trouble(pieces)
+    if found < least { (best, least) = (pieces, found) }
+  }
+
+  best
+}
+
+fn tallest_first(take pieces: List<Piece>) -> List<Piece> {
+  pieces.sort_by(it => -it.frame().footprint.height)
+  pieces
+}
+
+// Fewer pieces are best, then fewer sheets, and then less edge to glue.
+fn trouble(pieces: [Piece]) -> (Int, Int, Int) {
+  last_sheet = spots_for(pieces).map(spot => spot.sheet).max() else 0
+  glued =
+    pieces.sum(it => it.parts.sum(part => if part.is_tab() { part.shape.length(0) } else { 0.0 }))
+  (pieces.size, last_sheet, glued.round().to_int_clamped())
+}
+
+fn spots_for(pieces: [Piece]) -> List<Spot> { packing.pack(pieces.map(it => it.frame().footprint)) }
+
+fn number_seams(pieces: [Piece]) -> Map<Int, Seam> {
+  var seams = Map<Int, Seam>()
+  for part in pieces.flat_map(it => it.parts) {
+    if part.role is :tab(edge) {
+      seams[edge] = Seam { number: seams.size + 1, holder: part.face }
+    }
+  }
+
+  seams
+}
+
+fn draw(edit paper: Sheet, part: Part, frame: Frame, model: Solid, seams: Map<Int, Seam>) {
+  if part.role is :tab(edge) {
+    paper.add_tab(seams[edge].number, part.shape, frame)
+    return
+  }
+
+  paper.add_panel(model.faces[part.face].facet, part.shape, frame)
+  for side, edge in model.faces[part.face].edges {
+    if part.role == :hinged(edge) { paper.folds.push(sheet.line(part.shape, side, frame)) }
+    if seams.get(edge) is some(seam) and seam.holder != part.face {
+      paper.cuts.push(sheet.line(part.shape, side, frame))
+      paper.add_edge_mark(seam.number, part.shape, side, frame)
+    }
+  }
+}
