@@ -1,0 +1,101 @@
+// All that someone has chosen about a crystal, and the changes that they can make to it.
+import ./family { Family, Layers }
+import ./lattice { Lattice }
+import ./miller { Miller }
+import ./solid { Solid }
+import ./symmetry { Symmetry, System }
+import ./tint { Tint }
+
+pub const most_families = 8
+pub const largest_index = 9
+
+// A distance of 1 is this many layers of a cube's face. Sliders go from `nearest` to `farthest`.
+const layers_per_unit = 60.0
+const nearest = 0.25
+const farthest = 2.5
+
+pub type Refusal = full | no_direction | too_steep | repeat(family: Int)
+
+pub type Recipe {
+  pub readonly symmetry: Symmetry,
+  pub readonly axes: Lattice,
+  pub readonly families: List<Family>,
+  pub tint: Tint,
+}
+  // Axes from another system would stretch related faces into different shapes.
+  claim @axes.system == @symmetry.system
+  claim @families.size <= most_families
+
+table usual_axes(system: System) -> Lattice {
+  :cubic        => :cube
+  :tetragonal   => :zircon
+  :hexagonal    => :beryl
+  :trigonal     => :quartz
+  :orthorhombic => :topaz
+  :monoclinic   => :orthoclase
+  :triclinic    => :kyanite
+}
+
+pub fn Recipe.new(symmetry: Symmetry, tint: Tint) -> Recipe {
+  Recipe { symmetry, axes: usual_axes(symmetry.system), families: [], tint }
+}
+
+pub fn Recipe.cut(self) -> Solid? { solid.cut(@symmetry, @axes, @families) }
+
+// How far from the center a face is, when it has this many layers.
+pub fn Recipe.distance(self, facing: Miller, layers: Int) -> F64 {
+  F64(layers) * @axes.spacing(facing) / layers_per_unit
+}
+
+// The number of layers that comes closest to a distance, within a slider's range.
+pub fn Recipe.layers_at(self, facing: Miller, distance: F64) -> Layers {
+  layers = distance.clamp(nearest, farthest) * layers_per_unit / @axes.spacing(facing)
+  layers.round().to_int_clamped(1, 9999)
+}
+
+pub fn Recipe.range(self, facing: Miller) -> (Layers, Layers) {
+  (@layers_at(facing, nearest), @layers_at(facing, farthest))
+}
+
+// Returns the indices in lowest terms, if they can be added as a new family.
+pub fn Recipe.admit(self, indices: Miller) -> Miller {
+  if @families.size >= most_families { fail Refusal.full }
+  facing = indices.reduced() else fail Refusal.no_direction
+  if [facing.h, facing.k, facing.l].any(it => it.abs() > largest_index) { fail Refusal.too_steep }
+  related = @symmetry.related(facing)
+  if @families.find_where(it => related.has(it.facing)) is some(twin) { fail Refusal.repeat(twin) }
+  facing
+}
+
+pub fn Recipe.add(edit self, indices: Miller, distance: F64) {
+  claim if fails { identical(self, old self) }
+
+  facing = @admit(indices)
+  @families.push(Family { facing, layers: @layers_at(facing, distance) })
+}
+
+pub fn Recipe.remove(edit self, position: Int) { _ = @families.remove(position) }
+
+pub fn Recipe.set_layers(edit self, position: Int, layers: Int) {
+  facing = @families[position].facing
+  @families[position].layers = @layers_at(facing, @distance(facing, layers))
+}
+
+pub fn Recipe.set_symmetry(edit self, symmetry: Symmetry) {
+  axes = if symmetry.system == @axes.system { @axes } else { usual_axes(symmetry.system) }
+  self = @moved_to(Recipe { symmetry, axes, families: [], tint: @tint })
+}
+
+// Axes from another system are ignored.
+pub fn Recipe.set_axes(edit self, axes: Lattice) {
+  if axes.system == @axes.system { self = @moved_to(Recipe { ..self, axes }) }
+}
+
+// Layers are thicker on some axes than on others, so each family keeps its distance instead.
+fn Recipe.moved_to(self, other: Recipe) -> Recipe {
+  families = @families.map(it => {
+    Family { ..it, layers: other.layers_at(it.facing, @distance(it.facing, it.layers)) }
+  })
+
+  Recipe { ..other, families }
+}
