@@ -13,7 +13,7 @@ pub table Tint | hue: Int | saturation: Int {
 }
 
 // Each family's hue is a little way round the color wheel from the specimen's own.
-const hue_steps = [0, 30, -28, 56, -52, 15, -14, 80]
+const hue_steps = [0, -22, 18, -40, 34, -11, 9, -56]
 
 pub fn Tint.hue_of(self, family: Int) -> Int {
   (@hue + hue_steps[family % hue_steps.size]).floor_mod(360)

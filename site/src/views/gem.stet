@@ -1,0 +1,49 @@
+// The crystal itself, as SVG.
+import ../crystal/recipe { Recipe }
+import ../crystal/tint { Tint }
+import ../drawing/camera { Camera }
+import ../drawing/paths
+import ../drawing/picture { Picture }
+
+// If a family is `picked`, the others are dimmed.
+pub view Gem(drawn: Picture, color: Tint, picked: Int? = none) {
+  <g class="gem">
+    for i, pane in drawn.panes key i {
+      family = pane.facet.family
+      <polygon
+        class.front={pane.is_front}
+        class.dimmed={picked is some(other) and other != family}
+        points={paths.points(pane.points)}
+        fill="hsl({color.hue_of(family)} {color.saturation}% {pane.lightness.round_to(1)}%)"
+      />
+    }
+    for i, pane in drawn.panes key i {
+      if pane.is_front { <path class="sheen" d="M{paths.points(pane.points)}Z"/> }
+    }
+    <path class="hidden-edges" d={paths.strokes(drawn.hidden_edges)}/>
+    <path class="seen-edges" d={paths.strokes(drawn.seen_edges)}/>
+  </g>
+}
+
+pub view Thumbnail(crystal: Recipe, picked: Int? = none) {
+  live drawn = crystal.cut().map(model => Picture(model, Camera {}))
+
+  <svg class="thumbnail" viewBox="-102 -102 204 204" aria-hidden="true">
+    if @drawn is some(drawn) {
+      <Gem drawn={drawn} color={crystal.tint} picked={picked}/>
+    } else {
+      <circle class="unclosed" r="70"/>
+    }
+  </svg>
+}
+
+// The polish that lies over every near face. The page draws this once, for all its gems.
+pub view Sheen() {
+  <svg class="sr-only" aria-hidden="true">
+    <linearGradient id="sheen" x1="0" y1="0" x2="1" y2="1">
+      <stop offset="0" stop-color="white" stop-opacity="0.34"/>
+      <stop offset="0.55" stop-color="white" stop-opacity="0"/>
+      <stop offset="1" stop-color="white" stop-opacity="0.08"/>
+    </linearGradient>
+  </svg>
+}

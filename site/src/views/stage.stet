@@ -1,0 +1,44 @@
+// The middle of the page: the specimen, with its name and its counts.
+import ../bench
+import ../crystal/caption { Caption }
+import ../crystal/solid { Solid }
+import ../drawing/camera { Camera }
+import ../drawing/picture { Picture }
+import ./gem { Gem }
+
+pub view Stage() {
+  color = bench.crystal.tint
+
+  <section
+    class="stage"
+    aria-label="The specimen"
+    style.--glow="hsl({color.hue} {color.saturation}% 45% / 0.26)"
+  >
+    if bench.model is some(model) {
+      <Heading model={model}/>
+      <Specimen model={model}/>
+      <Counts model={model}/>
+    }
+  </section>
+}
+
+view Heading(model: Solid) {
+  live words = Caption(bench.crystal, model)
+
+  <hgroup><h2>{@words.title}</h2><p>{@words.note}</p></hgroup>
+}
+
+view Specimen(model: Solid) {
+  <svg class="specimen" viewBox="-104 -104 208 208" role="img" aria-label="The crystal">
+    <Gem drawn={Picture(model, Camera {})} color={bench.crystal.tint}/>
+  </svg>
+}
+
+view Counts(model: Solid) {
+  (corners, edges, faces) = (model.corners.size, model.edges.size, model.faces.size)
+
+  <p class="euler">
+    <b>"{corners}"</b> " corners − " <b>"{edges}"</b> " edges + " <b>"{faces}"</b> " faces = "
+    <b>"{corners - edges + faces}"</b>
+  </p>
+}
