@@ -14,4 +14,20 @@
 .masthead h1 { margin: 0; color: var(--brass); font-size: 1.5rem; font-weight: 400 }
 .masthead p { margin: 0; color: var(--muted-foreground); font: italic 1rem var(--font-heading) }
 
-.bench { display: grid }
+.tools { display: flex; gap: 0.25rem; margin-left: auto }
+
+.bench { display: grid; grid-template: minmax(0, 1fr) / 21.5rem minmax(0, 1fr) }
+
+.drawer {
+  position: relative;
+  display: flex;
+  flex-direction: column;
+  gap: 1.1rem;
+  padding: 1rem 1.25rem;
+  overflow-y: auto;
+  scrollbar-width: thin;
+  background: var(--card);
+}
+
+.step { margin: 0; color: var(--brass); font: 400 1.25rem var(--font-heading) }
+.hint { margin: 0; color: var(--muted-foreground); font-size: 0.82rem; line-height: 1.4 }

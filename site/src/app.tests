@@ -12,3 +12,83 @@ test "the page opens on fluorite, and the shelf swaps it for another specimen" {
   expect tab.count(css(".specimen polygon")) == 12 and tab.count(css(".specimen .front")) == 6
   expect tab.texts(css(".shelf [aria-pressed=true]")) == ["Pyrite"]
 }
+
+const octahedron = "Distance of octahedron 111"
+
+test "one slider turns a cube into an octahedron" {
+  tab = open_tab("/")
+  tab.type(octahedron, "180")
+  expect tab.texts(css(".stage h2")) == ["Cube"]
+  expect tab.texts(css(".share")) == ["6 faces, 100% of the surface", "Grown out"]
+  expect tab.texts(css(".distance")) == ["at 1.00", "at 1.73"]
+
+  // A cuboctahedron's squares have 6 parts of its area, and its triangles 2√3.
+  tab.type(octahedron, "120")
+  expect tab.texts(css(".euler")) == ["12 corners − 24 edges + 14 faces = 2"]
+  expect tab.texts(css(".share")) == ["6 faces, 63% of the surface", "8 faces, 37% of the surface"]
+  expect tab.is_visible("Modified by an octahedron.")
+
+  tab.type(octahedron, "61")
+  expect tab.texts(css(".stage h2")) == ["Octahedron"] and tab.is_visible("Modified by a cube.")
+  expect tab.texts(css(".share"))[0] == "6 faces, under 1% of the surface"
+  tab.type(octahedron, "60")
+  expect tab.texts(css(".euler")) == ["6 corners − 12 edges + 8 faces = 2"]
+}
+
+test "a slider's dashes start where its family grows out" {
+  tab = open_tab("/")
+
+  // That's at √3, on a slider that goes from 0.25 to 2.5.
+  expect (tab.attribute(css(".family:nth-child(2)"), "style") else "").contains("65.9%")
+}
+
+test "a lower symmetry keeps only the faces that it relates" {
+  tab = open_tab("/")
+  tab.type("Class", "Hextetrahedral (-43m)")
+  expect tab.texts(css(".form-name")) == ["Cube", "Tetrahedron"]
+  expect tab.texts(css(".euler")) == ["16 corners − 24 edges + 10 faces = 2"]
+  tab.type("System", "Tetragonal")
+  expect tab.texts(css(".form-name")) == ["Tetragonal prism", "Tetragonal dipyramid"]
+  expect tab.value("Class") == "d4h" and tab.value("Axes") == "zircon"
+}
+
+test "two families that a higher symmetry merges make their faces once" {
+  tab = open_tab("/")
+  tab.click("Sphalerite")
+  tab.type("Class", "Hexoctahedral (m-3m)")
+  expect tab.texts(css(".share"))
+    == ["8 faces, 98% of the surface", "Repeats another family", "6 faces, 2% of the surface"]
+}
+
+test "resting on a family's name dims the other faces" {
+  tab = open_tab("/")
+  tab.hover(css(".form-name", text: "Cube"))
+  expect tab.count(css(".specimen .dimmed")) == 8
+  tab.hover(css("h1"))
+  expect tab.count(css(".specimen .dimmed")) == 0
+}
+
+test "a whole drag of a slider is one step to undo" {
+  tab = open_tab("/")
+  tab.point_at(octahedron, 60, 10)
+  tab.pointer_down()
+  tab.point_at(octahedron, 90, 10)
+  tab.point_at(octahedron, 250, 10)
+  tab.pointer_up()
+  tab.click("Remove cube 100")
+  expect tab.texts(css(".stage h2")) == ["Octahedron"]
+  tab.click("Undo")
+  expect tab.texts(css(".stage h2")) == ["Cube"]
+  tab.press("ctrl+z")
+  expect tab.value(octahedron) == "140" and tab.is_disabled("Undo")
+  tab.click("Redo")
+  expect tab.texts(css(".stage h2")) == ["Cube"]
+}
+
+test "a slider follows its family when the row above it is removed" {
+  tab = open_tab("/")
+  tab.resize(1280, 800)
+  tab.type(octahedron, "250")
+  tab.click("Remove cube 100")
+  expect tab.bounding_box(octahedron).width > 0.0 and tab.value(octahedron) == "250"
+}

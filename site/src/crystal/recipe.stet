@@ -10,9 +10,9 @@ pub const most_families = 8
 pub const largest_index = 9
 
 // A distance of 1 is this many layers of a cube's face. Sliders go from `nearest` to `farthest`.
-const layers_per_unit = 60.0
-const nearest = 0.25
-const farthest = 2.5
+pub const layers_per_unit = 60.0
+pub const nearest = 0.25
+pub const farthest = 2.5
 
 pub type Refusal = full | no_direction | too_steep | repeat(family: Int)
 
@@ -55,6 +55,12 @@ pub fn Recipe.layers_at(self, facing: Miller, distance: F64) -> Layers {
 
 pub fn Recipe.range(self, facing: Miller) -> (Layers, Layers) {
   (@layers_at(facing, nearest), @layers_at(facing, farthest))
+}
+
+// Two families become the same one if the symmetry is raised until it relates them.
+pub fn Recipe.has_twin(self, position: Int) -> Bool {
+  related = @symmetry.related(@families[position].facing)
+  @families.count(it => related.has(it.facing)) > 1
 }
 
 // Returns the indices in lowest terms, if they can be added as a new family.

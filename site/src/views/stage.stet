@@ -30,7 +30,7 @@ view Heading(model: Solid) {
 
 view Specimen(model: Solid) {
   <svg class="specimen" viewBox="-104 -104 208 208" role="img" aria-label="The crystal">
-    <Gem drawn={Picture(model, Camera {})} color={bench.crystal.tint}/>
+    <Gem drawn={Picture(model, Camera {})} color={bench.crystal.tint} picked={bench.picked}/>
   </svg>
 }
 

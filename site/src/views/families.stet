@@ -1,0 +1,83 @@
+// A slider for each family of faces.
+import icons { Icon }
+import ../bench
+import ../crystal/advice
+import ../crystal/caption { Share }
+import ../crystal/forms
+import ../crystal/recipe { Recipe }
+import ./notation { Indices }
+
+pub view Families() {
+  live shares = bench.model.map(model => caption.shares(bench.crystal, model))
+
+  <section class="stack" aria-label="Families of faces">
+    <h2 class="step">"Grow its faces"</h2>
+    <p class="hint">
+      "The faster a family grows, the farther its faces get from the center, and the smaller "
+      "they become. On the dashes, they're gone."
+    </p>
+    <ul tabindex="-1">
+      for position in 0..bench.crystal.families.size {
+        <Row crystal={bench.crystal} position={position} share={@shares.map(it => it[position])}/>
+      }
+    </ul>
+  </section>
+}
+
+view Row(crystal: Recipe, position: Int, share: Share?) {
+  family = crystal.families.get(position) else return
+  name = forms.name(crystal.symmetry, family.facing)
+  symbol = forms.symbol(crystal.symmetry.system, family.facing)
+  (least, most) = crystal.range(family.facing)
+  distance = crystal.distance(family.facing, family.layers).to_fixed(2)
+
+  <li
+    class="family"
+    class.gone={share?.faces == 0}
+    style.--hue="hsl({crystal.tint.hue_of(position)} {crystal.tint.saturation}% 62%)"
+    style.--shows="{showing_percent(crystal, position)}%"
+  >
+    <h3 on.pointerenter={bench.pick(position)} on.pointerleave={bench.pick(none)}>
+      <span class="form-name">{forms.capitalized(name)}</span> " " <Indices symbol={symbol}/>
+    </h3>
+    <button
+      class="ghost icon small"
+      aria-label="Remove {name} {symbol}"
+      data-tip="Remove"
+      on.click={bench.change(it => it.remove(position))}
+    >
+      <Icon name={icons.x}/>
+    </button>
+    <input
+      type="range"
+      aria-label="Distance of {name} {symbol}"
+      aria-valuetext={distance}
+      min={least}
+      max={most}
+      value={Int(family.layers)}
+      on.input={bench.slide(position, value)}
+      on.change={bench.settle()}
+    />
+    <p>
+      <span class="share">{describe(crystal, position, share)}</span>
+      <span class="distance">"at {distance}"</span>
+    </p>
+  </li>
+}
+
+// How far along its slider a family has faces.
+fn showing_percent(crystal: Recipe, position: Int) -> F64 {
+  limit = advice.vanishing_distance(crystal, position) else return 100.0
+  (100.0 * (limit - recipe.nearest) / (recipe.farthest - recipe.nearest)).clamp(0.0, 100.0)
+    .round_to(1)
+}
+
+fn describe(crystal: Recipe, position: Int, share: Share?) -> Text {
+  Share { faces, percent } = share else return "Not closed yet"
+  if faces == 0 {
+    return if crystal.has_twin(position) { "Repeats another family" } else { "Grown out" }
+  }
+
+  amount = if percent < 1.0 { "under 1" } else { percent.to_fixed(0) }
+  "{faces.with_noun("face")}, {amount}% of the surface"
+}

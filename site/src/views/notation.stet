@@ -1,0 +1,39 @@
+// Crystallographers write a minus sign as a bar over its digit.
+
+pub data Glyph { text: Text, is_barred: Bool }
+
+pub fn glyphs(symbol: Str) -> List<Glyph> {
+  // Indices are spaced out when one has two digits, and then its bar runs on to the next space.
+  is_spaced = symbol.has(' ')
+  var found = List<Glyph>()
+  var is_barred = false
+  for letter in symbol.chars {
+    if letter == ' ' { is_barred = false }
+    if letter != '-' { found.push(Glyph { text: "{letter}", is_barred }) }
+    is_barred = letter == '-' or (is_barred and is_spaced)
+  }
+
+  found
+}
+
+expect glyphs("1-10").map(it => it.is_barred) == [false, true, false]
+expect glyphs("-11 1").map(it => it.is_barred) == [true, true, false, false]
+
+pub view Indices(symbol: Str) {
+  <span class="indices" role="img" aria-label={symbol}>
+    "\{"
+    for i, glyph in glyphs(symbol) key i {
+      <span class.barred={glyph.is_barred}>{glyph.text}</span>
+    }
+    "}"
+  </span>
+}
+
+// The same for an SVG, centered on a point.
+pub view FaceLabel(symbol: Str, x: F64, y: F64) {
+  <text class="face-label" x={x.round_to(2)} y={y.round_to(2)} dy="0.35em" text-anchor="middle">
+    for i, glyph in glyphs(symbol) key i {
+      <tspan class.barred={glyph.is_barred}>{glyph.text}</tspan>
+    }
+  </text>
+}
