@@ -1,7 +1,28 @@
 import ./specimens
+import ./symmetry { Symmetry }
 
 test "an octahedron grows out at a cube's corners, and the cube at the octahedron's" {
   fluorite = specimens.all[0].recipe
   expect vanishing_distance(fluorite, 1) is some(corner) and corner.is_near(1.732, 0.001)
   expect vanishing_distance(fluorite, 0) is some(tip) and tip.is_near(140.0 / 60.0, 0.001)
+}
+
+test "every suggestion shows on every specimen" {
+  for specimen in specimens.all {
+    for suggestion in suggestions(specimen.recipe) {
+      model = suggestion.crystal.cut() else panic("adding faces can't open a crystal")
+      expect model.faces.any(it => it.facet.family == specimen.recipe.families.size)
+    }
+  }
+}
+
+test "a bare crystal can be closed in any symmetry" (group: Symmetry) {
+  expect closed(Recipe(group, :red)) is some(made) and made.cut() is not none
+}
+
+test "a prism is closed by its ends alone" {
+  var prism = Recipe(:d4h, :red)
+  prism.add(Miller(1, 1, 0), 1.0)
+  made = closed(prism) else panic("there's room")
+  expect made.families.map(it => it.facing) == [Miller(1, 1, 0), Miller(0, 0, 1)]
 }

@@ -5,9 +5,11 @@ import ../crystal/advice
 import ../crystal/caption { Share }
 import ../crystal/forms
 import ../crystal/recipe { Recipe }
+import ./family_picker { FamilyPicker }
 import ./notation { Indices }
 
 pub view Families() {
+  var is_adding = false
   live shares = bench.model.map(model => caption.shares(bench.crystal, model))
 
   <section class="stack" aria-label="Families of faces">
@@ -21,6 +23,22 @@ pub view Families() {
         <Row crystal={bench.crystal} position={position} share={@shares.map(it => it[position])}/>
       }
     </ul>
+    is_full = bench.crystal.families.size >= recipe.most_families
+    <button
+      disabled={is_full}
+      on.click={
+        bench.settle()
+        @is_adding = true
+      }
+    >
+      <Icon name={icons.plus}/>"Add a family"
+    </button>
+    if is_full {
+      <p class="hint">
+        "A crystal can have {recipe.most_families} families. Remove one to add another."
+      </p>
+    }
+    if @is_adding { <FamilyPicker on.close={@is_adding = false}/> }
   </section>
 }
 

@@ -13,3 +13,6 @@ hgroup p { height: 2lh; margin: 0; font: italic 1rem/1.25 var(--font-heading) }
 .specimen { flex: 1 1 0; width: 100%; min-height: 0; margin-top: -1rem }
 .euler { margin: 0; color: var(--muted-foreground); font: 1rem var(--font-heading) }
 .euler b { color: var(--brass); font-size: 1.35rem; font-weight: 400 }
+
+.unclosed { display: grid; justify-items: center; gap: 0.9rem; max-width: 24rem; margin: auto }
+.unclosed p { margin: 0; color: var(--muted-foreground) }

@@ -1,5 +1,6 @@
 // The middle of the page: the specimen, with its name and its counts.
 import ../bench
+import ../crystal/advice
 import ../crystal/caption { Caption }
 import ../crystal/solid { Solid }
 import ../drawing/camera { Camera }
@@ -18,6 +19,8 @@ pub view Stage() {
       <Heading model={model}/>
       <Specimen model={model}/>
       <Counts model={model}/>
+    } else {
+      <Unclosed/>
     }
   </section>
 }
@@ -41,4 +44,23 @@ view Counts(model: Solid) {
     <b>"{corners}"</b> " corners − " <b>"{edges}"</b> " edges + " <b>"{faces}"</b> " faces = "
     <b>"{corners - edges + faces}"</b>
   </p>
+}
+
+view Unclosed() {
+  live mended = advice.closed(bench.crystal)
+
+  <div class="unclosed" role="status">
+    if bench.crystal.families.is_empty() {
+      <h2>"No faces yet"</h2>
+      <p>"Add a family of faces, or begin with a plain shape."</p>
+    } else {
+      <h2>"These faces don't close"</h2>
+      <p>"They leave a side open, like a tube with no ends, so the crystal would go on forever."</p>
+    }
+    if @mended is some(mended) {
+      <button on.click={bench.replace_with(mended)}>"Add faces that close it"</button>
+    } else {
+      <p>"Remove a family, to make room for those that would close it."</p>
+    }
+  </div>
 }
