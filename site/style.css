@@ -16,7 +16,7 @@
 
 .tools { display: flex; gap: 0.25rem; margin-left: auto }
 
-.bench { display: grid; grid-template: minmax(0, 1fr) / 21.5rem minmax(0, 1fr) }
+.bench { display: grid; grid-template: minmax(0, 1fr) / 21.5rem minmax(0, 1fr) clamp(20rem, 29vw, 36rem) }
 
 .drawer {
   position: relative;
@@ -31,3 +31,11 @@
 
 .step { margin: 0; color: var(--brass); font: 400 1.25rem var(--font-heading) }
 .hint { margin: 0; color: var(--muted-foreground); font-size: 0.82rem; line-height: 1.4 }
+
+@page { margin: 10mm }
+
+@media print {
+  :root, body { color-scheme: light !important; background: white }
+  .cabinet { display: block; height: auto; background: none; color: black }
+  .cabinet > :not(.printout) { display: none !important }
+}

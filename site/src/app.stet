@@ -4,6 +4,8 @@ import widgets/tooltips
 import ./bench
 import ./views/families { Families }
 import ./views/gem { Sheen }
+import ./views/paper_panel { PaperPanel }
+import ./views/sheets { Printout }
 import ./views/shelf { Shelf }
 import ./views/stage { Stage }
 import ./views/symmetry_panel { SymmetryPanel, TintPicker }
@@ -30,7 +32,9 @@ view Page() {
     <main class="bench">
       <div class="drawer controls"><SymmetryPanel/><Families/><TintPicker/></div>
       <Stage/>
+      <PaperPanel/>
     </main>
+    <Printout/>
     <Sheen/>
     <tooltips.Tooltips/>
   </div>

@@ -10,7 +10,7 @@ test "a small cube is one piece with seven tabs, and a large one splits" {
   small = unfold(cube, Stencils(cube, 60), 0, :longest)
   expect small.size == 1 and parts_of(small).count(it => it.is_tab()) == 7
 
-  // Its sides are 92 mm, so no three faces fit on a sheet with their tabs.
+  // Its sides are 92 mm, so a sheet holds three faces at most, and fewer once they have tabs.
   large = unfold(cube, Stencils(cube, 160), 0, :longest)
   expect large.size == 3 and parts_of(large).count(it => it.is_tab()) == 9
 }

@@ -1,0 +1,100 @@
+// The preview of the net, and the controls for printing it.
+import icons { Icon }
+import extra/zoomable { Zoomable }
+import ../paper/net { Net }
+import ../printing
+import ./sheets { SheetView }
+
+// An edge that's shorter than this, in millimeters, is hard to fold or glue.
+const fiddly_edge = 3.0
+
+pub view PaperPanel() {
+  <section class="drawer paper" aria-label="Paper model">
+    <header>
+      <h2 class="step">"Fold it from paper"</h2>
+      <button class="primary" disabled={printing.pattern is none} on.click={Window.print()}>
+        <Icon name={icons.printer}/>"Print"
+      </button>
+    </header>
+    if printing.pattern is some(pattern) {
+      <Settings pattern={pattern}/>
+      <Preview pattern={pattern}/>
+    } else {
+      <p class="hint">"The net will be here once the faces close."</p>
+    }
+  </section>
+}
+
+view Settings(pattern: Net) {
+  <div class="settings">
+    <input
+      type="range"
+      aria-label="Model size"
+      min="30"
+      max="160"
+      step="5"
+      value={Int(printing.size)}
+      on.input={printing.set_size(value)}
+    />
+    <span class="size">"{printing.size} mm from tip to tip"</span>
+  </div>
+  <div class="settings">
+    <span class="tally">
+      "{pattern.pieces.with_noun("piece")} and {pattern.tabs.with_noun("tab")}, on "
+      {Int(pattern.sheets.size).with_noun("sheet")}
+    </span>
+    <label>
+      <input
+        type="checkbox"
+        role="switch"
+        checked={printing.is_tinted}
+        on.change={printing.set_tinted(checked)}
+      />
+      "In color"
+    </label>
+  </div>
+}
+
+view Preview(pattern: Net) {
+  var wanted: Size = 0
+
+  // The net can lose sheets while a late one is showing.
+  count = pattern.sheets.size
+  shown = min(@wanted, count - 1)
+
+  if count > 1 {
+    <div class="pager">
+      <button
+        class="ghost icon small"
+        aria-label="Previous sheet"
+        disabled={shown == 0}
+        on.click={@wanted = shown - 1}
+      >
+        <Icon name={icons.chevron_left}/>
+      </button>
+      <span>"Sheet {shown + 1} of {count}"</span>
+      <button
+        class="ghost icon small"
+        aria-label="Next sheet"
+        disabled={shown == count - 1}
+        on.click={@wanted = shown + 1}
+      >
+        <Icon name={icons.chevron_right}/>
+      </button>
+    </div>
+  }
+  if pattern.shortest_edge < fiddly_edge {
+    <p class="hint fiddly">
+      "Some edges are under {fiddly_edge.to_fixed(0)} mm, and will be hard to fold. Try a larger model, or let the smallest faces grow out."
+    </p>
+  }
+  <Zoomable
+    class="preview light"
+    label="The net"
+    index={shown}
+    count={count}
+    on.swipe={@wanted = value}
+  >
+    <SheetView paper={pattern.sheets[shown]} number={shown + 1} count={count}/>
+  </Zoomable>
+}

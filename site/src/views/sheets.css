@@ -1,0 +1,18 @@
+.sheet-of-paper { display: block; width: 100%; background: white; fill: #222 }
+.glue-tab { fill: #ececec }
+.panels { fill: #0007; font-size: 3px }
+path { fill: none; stroke: #222; stroke-width: 0.3; stroke-linecap: round }
+.folds { stroke-width: 0.2; stroke-dasharray: 1.4 1.1 }
+.tab-numbers, .edge-numbers { text-anchor: middle }
+.tab-numbers { font-weight: 600 }
+.legend { font: 3px var(--font-heading) }
+.title { font-size: 4.2px }
+
+@media screen {
+  .printout { display: none }
+  .sheet-of-paper { padding: 3% }
+}
+
+@media print {
+  .sheet-of-paper { width: 190mm; height: 250mm; margin: auto; break-inside: avoid }
+}

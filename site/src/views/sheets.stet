@@ -1,0 +1,80 @@
+// The sheets of the net, as they're printed. One unit of the SVG is a millimeter.
+import ../bench
+import ../crystal/forms
+import ../drawing/paths
+import ../paper/sheet { Mark, Sheet }
+import ../printing
+import ./notation { FaceLabel }
+
+// This is hidden on the screen, and is all that shows on paper.
+pub view Printout() {
+  <div class="printout">
+    if printing.pattern is some(pattern) {
+      for i, paper in pattern.sheets key i {
+        <SheetView paper={paper} number={i + 1} count={pattern.sheets.size}/>
+      }
+    } else {
+      <p>"This crystal's faces don't close, so it has no net."</p>
+    }
+  </div>
+}
+
+pub view SheetView(paper: Sheet, number: Int, count: Int) {
+  <svg
+    class="sheet-of-paper"
+    viewBox="-2 -2 190 250"
+    role="img"
+    aria-label="Sheet {number} of the net"
+  >
+    for i, points in paper.tabs key i { <polygon class="glue-tab" points={paths.points(points)}/> }
+    <Panels paper={paper}/>
+    <path class="folds" d={paths.strokes(paper.folds)}/>
+    <path class="cuts" d={paths.strokes(paper.cuts)}/>
+    <g class="tab-numbers"><Marks marks={paper.tab_marks}/></g>
+    <g class="edge-numbers"><Marks marks={paper.edge_marks}/></g>
+    <Legend number={number} count={count}/>
+  </svg>
+}
+
+view Panels(paper: Sheet) {
+  color = bench.crystal.tint
+  lightness = if printing.is_tinted { 85 } else { 100 }
+
+  <g class="panels">
+    for i, panel in paper.panels key i {
+      symbol = forms.symbol(bench.crystal.symmetry.system, panel.facet.plane.facing)
+      <polygon
+        points={paths.points(panel.points)}
+        fill="hsl({color.hue_of(panel.facet.family)} {color.saturation}% {lightness}%)"
+      />
+      if panel.room >= 7.0 {
+        <FaceLabel symbol="({symbol})" x={panel.center.x} y={panel.center.y}/>
+      }
+    }
+  </g>
+}
+
+view Marks(marks: [Mark]) {
+  for i, mark in marks key i {
+    <text
+      transform="translate({mark.at.x.round_to(2)} {mark.at.y.round_to(2)}) rotate({mark.degrees.round_to(1)})"
+      font-size={mark.size.round_to(2)}
+      dy="0.35em"
+    >
+      {mark.label()}
+    </text>
+  }
+}
+
+view Legend(number: Int, count: Int) {
+  <g class="legend">
+    <text class="title" y="242">
+      "{printing.title}, {printing.size} mm · sheet {number} of {count}"
+    </text>
+    <text y="246.5">
+      "Cut the solid lines and fold the dashed ones back. Glue each tab under the edge with its number."
+    </text>
+    <path class="ruler" d="M136,244.5v2h50v-2"/>
+    <text x="161" y="245" text-anchor="middle">"50 mm"</text>
+  </g>
+}
