@@ -48,14 +48,14 @@ pub const all: List<Specimen> = [
     name: "Quartz",
     note: "The small faces on its shoulders make it right-handed or left-handed.",
     recipe: grown(:d3, :quartz, :clear, [
-      (1, 0, 0, 0.65), (1, 0, 1, 1.05), (0, 1, 1, 1.13), (1, 1, 1, 1.01), (5, 1, 1, 0.78),
+      (1, 0, 0, 0.645), (1, 0, 1, 1.026), (0, 1, 1, 1.141), (1, 1, 1, 0.941), (5, 1, 1, 0.73),
     ]),
   },
   Specimen {
     name: "Emerald",
     note: "A six-sided column of beryl, with a beveled rim at each end.",
     recipe: grown(:d6h, :beryl, :green, [
-      (1, 0, 0, 0.75), (0, 0, 1, 1.3), (1, 0, 1, 1.3), (1, 1, 2, 1.37),
+      (1, 0, 0, 0.743), (0, 0, 1, 1.275), (1, 0, 1, 1.305), (1, 1, 2, 1.329),
     ]),
   },
   Specimen {
@@ -67,14 +67,14 @@ pub const all: List<Specimen> = [
     name: "Tourmaline",
     note: "Its two ends differ, and take opposite charges when it's warmed.",
     recipe: grown(:c3v, :tourmaline, :rose, [
-      (0, 1, 0, 0.55), (1, 1, 0, 0.62), (1, 0, 1, 1.25), (0, 2, 1, 1.12), (0, -1, -1, 1.15),
+      (0, 1, 0, 0.554), (1, 1, 0, 0.617), (1, 0, 1, 1.173), (0, 2, 1, 1.046), (0, -1, -1, 1.11),
     ]),
   },
   Specimen {
     name: "Zircon",
     note: "A square prism with a pyramid at each end. Some are over four billion years old.",
     recipe: grown(:d4h, :zircon, :red, [
-      (1, 0, 0, 0.7), (1, 0, 1, 1.15), (1, 1, 0, 0.86), (2, 1, 1, 1.13),
+      (1, 0, 0, 0.706), (1, 0, 1, 1.122), (1, 1, 0, 0.804), (2, 1, 1, 1.05),
     ]),
   },
   Specimen {
@@ -86,14 +86,14 @@ pub const all: List<Specimen> = [
     name: "Topaz",
     note: "Two prisms give it a lozenge of a cross section, under a crown of small faces.",
     recipe: grown(:d2h, :topaz, :blue, [
-      (1, 1, 0, 0.65), (1, 2, 0, 0.82), (0, 1, 1, 1.27), (1, 1, 2, 1.12), (0, 0, 1, 1.3),
+      (1, 1, 0, 0.646), (1, 2, 0, 0.844), (0, 1, 1, 1.258), (1, 1, 2, 1.16), (0, 0, 1, 1.339),
     ]),
   },
   Specimen {
     name: "Sulfur",
     note: "A steep dipyramid on three unequal axes, capped by a flatter one.",
     recipe: grown(:d2h, :sulfur, :yellow, [
-      (1, 1, 1, 0.8), (1, 1, 3, 1.25), (0, 1, 1, 1.12), (0, 0, 1, 1.4),
+      (1, 1, 1, 0.803), (1, 1, 3, 1.199), (0, 1, 1, 1.046), (0, 0, 1, 1.426),
     ]),
   },
   Specimen {
@@ -105,8 +105,8 @@ pub const all: List<Specimen> = [
     name: "Amazonite",
     note: "No two of its axes are square, and each face has only its opposite for company.",
     recipe: grown(:ci, :microcline, :aqua, [
-      (0, 0, 1, 0.95), (0, 1, 0, 0.72), (1, 1, 0, 0.85), (1, -1, 0, 0.85), (-1, 0, 1, 1.0),
-      (-2, 0, 1, 1.0),
+      (0, 0, 1, 0.953), (0, 1, 0, 0.722), (1, 1, 0, 0.84), (1, -1, 0, 0.835), (-1, 0, 1, 0.978),
+      (-2, 0, 1, 1.004),
     ]),
   },
 ]

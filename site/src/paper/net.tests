@@ -1,4 +1,5 @@
 import ../crystal/samples { cut_cube, sample }
+import ../crystal/specimens
 import ../crystal/symmetry { Symmetry }
 import ./polygon { Polygon, V2 }
 import ./sheet { Mark }
@@ -9,6 +10,13 @@ test "a cube that's 52 mm from corner to corner has sides of 30 mm" {
   expect made.shortest_edge.is_near(30.02, 0.01)
   expect made.sheets[0].folds.size == 12 and made.sheets[0].cuts.size == 7 * 4
   expect made.sheets[0].folds.all(it => (it.to - it.from).length().is_near(30.02, 0.01))
+}
+
+test "at 80 mm, each of the cabinet's specimens takes one sheet, and has no tiny edges" {
+  for specimen in specimens.all {
+    made = Net(specimen.recipe.cut() else panic("a specimen is closed"), 80)
+    expect (specimen.name, made.sheets.size) == (specimen.name, 1) and made.shortest_edge >= 5.0
+  }
 }
 
 // On a sheet, y runs down, so a shape that looks counterclockwise has its points the other way.

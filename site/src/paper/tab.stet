@@ -8,9 +8,14 @@ const deepest = 7.0
 pub data Taper { start: F64, end: F64 }
 
 // These go from the roomiest tab to the one that fits in the narrowest gap.
-pub const tapers: List<Taper> = [
-  (0.7, 0.7), (2.0, 0.7), (0.7, 2.0), (2.0, 2.0), (4.5, 0.7), (0.7, 4.5),
+const tapers: List<Taper> = [
+  (0.7, 0.7), (2.0, 0.7), (0.7, 2.0), (2.0, 2.0), (4.5, 0.7), (0.7, 4.5), (8.0, 0.7), (0.7, 8.0),
 ].map(it => { Taper { start: it.0, end: it.1 } })
+
+// On a short edge, a long lean would leave a tab less than a millimeter deep.
+pub fn tapers_for(length: F64) -> List<Taper> {
+  tapers.filter(it => it.start + it.end <= max(3.0, 0.85 * length))
+}
 
 // Returns a tab to glue under one side of `mate`. It lies wholly within that face, so it can't foul
 // a fold. Its first two points are the ends of that side.

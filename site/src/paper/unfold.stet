@@ -142,7 +142,7 @@ fn add_tab(edit grown: Piece, stencils: Stencils, part: Part, edge: Int, mate: I
     holders.push((other, part.face))
   }
 
-  for taper in tab.tapers {
+  for taper in tab.tapers_for(part.shape.length(stencils.side(part.face, edge))) {
     for (holder, target) in holders {
       shape = tab.under(stencils.beside(holder, edge, target), stencils.side(target, edge), taper)
       if grown.add(Part { face: holder.face, role: :tab(edge), shape }) { return true }
