@@ -94,7 +94,7 @@ pub fn Recipe.set_symmetry(edit self, symmetry: Symmetry) {
 
 // Axes from another system are ignored.
 pub fn Recipe.set_axes(edit self, axes: Lattice) {
-  if axes.system == @axes.system { self = @moved_to(Recipe { ..self, axes }) }
+  if axes.system == @axes.system { self = @moved_to(Recipe { ..self, axes, families: [] }) }
 }
 
 // Layers are thicker on some axes than on others, so each family keeps its distance instead.

@@ -10,7 +10,7 @@
 }
 h2 { margin: 0; font: 400 2rem/1.15 var(--font-heading) }
 hgroup p { height: 2lh; margin: 0; font: italic 1rem/1.25 var(--font-heading) }
-.specimen { flex: 1 1 0; width: 100%; min-height: 0; margin-top: -1rem }
+.toolbar { display: flex; align-items: center; justify-content: center; gap: 0.35rem }
 .euler { margin: 0; color: var(--muted-foreground); font: 1rem var(--font-heading) }
 .euler b { color: var(--brass); font-size: 1.35rem; font-weight: 400 }
 

@@ -1,11 +1,11 @@
 // The middle of the page: the specimen, with its name and its counts.
+import icons { Icon }
 import ../bench
 import ../crystal/advice
 import ../crystal/caption { Caption }
 import ../crystal/solid { Solid }
-import ../drawing/camera { Camera }
-import ../drawing/picture { Picture }
-import ./gem { Gem }
+import ../turntable
+import ./specimen { Specimen }
 
 pub view Stage() {
   color = bench.crystal.tint
@@ -19,6 +19,7 @@ pub view Stage() {
       <Heading model={model}/>
       <Specimen model={model}/>
       <Counts model={model}/>
+      <Toolbar/>
     } else {
       <Unclosed/>
     }
@@ -31,10 +32,23 @@ view Heading(model: Solid) {
   <hgroup><h2>{@words.title}</h2><p>{@words.note}</p></hgroup>
 }
 
-view Specimen(model: Solid) {
-  <svg class="specimen" viewBox="-104 -104 208 208" role="img" aria-label="The crystal">
-    <Gem drawn={Picture(model, Camera {})} color={bench.crystal.tint} picked={bench.picked}/>
-  </svg>
+view Toolbar() {
+  <div class="toolbar">
+    <button
+      class="ghost small"
+      aria-pressed={turntable.is_spinning}
+      on.click={turntable.toggle_spin()}
+    >
+      <Icon name={icons.rotate_3d}/>"Spin"
+    </button>
+    <button
+      class="ghost small"
+      aria-pressed={turntable.shows_indices}
+      on.click={turntable.toggle_indices()}
+    >
+      <Icon name={icons.tag}/>"Indices"
+    </button>
+  </div>
 }
 
 view Counts(model: Solid) {

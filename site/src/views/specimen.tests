@@ -1,0 +1,55 @@
+import test_tabs { BrowserTab, css, open_blank_tab, open_tab, wait }
+
+with test_tabs
+
+fn open_still_cube() -> BrowserTab {
+  tab = open_blank_tab()
+  tab.set_reduced_motion(true)
+  tab.visit("/")
+  tab.click("Remove octahedron 111")
+  tab
+}
+
+fn edges(tab: BrowserTab, kind: Str) -> Text {
+  tab.attribute(css(".specimen .{kind}-edges"), "d") else ""
+}
+
+test "a cube has three hidden edges, and labels the three faces that show" {
+  tab = open_still_cube()
+  expect edges(tab, "hidden").bytes.count(it => it == 'M') == 3
+  expect edges(tab, "seen").bytes.count(it => it == 'M') == 9
+  expect tab.count(css(".specimen text")) == 0
+  tab.click("Indices")
+  expect tab.texts(css(".specimen text")).sorted() == ["001", "010", "100"]
+  expect tab.count(css(".specimen .barred")) == 0
+
+  // From below, the top gives way to the bottom, whose index has a bar.
+  for _ in 0..4 { tab.press_in(css(".specimen"), "up") }
+  expect tab.count(css(".specimen .barred")) == 1
+}
+
+test "it spins until it's dragged, and then stays where it's let go" {
+  tab = open_tab("/")
+  at_first = edges(tab, "seen")
+  wait(200ms)
+  expect edges(tab, "seen") != at_first
+  tab.point_at(css(".specimen"), 100, 100)
+  tab.pointer_down()
+  at_press = edges(tab, "seen")
+  tab.point_at(css(".specimen"), 160, 120)
+  tab.pointer_up()
+  let_go = edges(tab, "seen")
+  tab.point_at(css(".specimen"), 40, 40)
+  wait(200ms)
+  expect let_go != at_press and edges(tab, "seen") == let_go
+}
+
+test "it waits to be asked before it spins, for someone who prefers less motion" {
+  tab = open_still_cube()
+  at_first = edges(tab, "seen")
+  wait(200ms)
+  expect edges(tab, "seen") == at_first
+  tab.click("Spin")
+  wait(200ms)
+  expect edges(tab, "seen") != at_first
+}
