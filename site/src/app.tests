@@ -1,4 +1,4 @@
-import test_tabs { css, open_tab }
+import test_tabs { css, open_tab, wait }
 
 with test_tabs
 
@@ -91,4 +91,35 @@ test "a slider follows its family when the row above it is removed" {
   tab.type(octahedron, "250")
   tab.click("Remove cube 100")
   expect tab.bounding_box(octahedron).width > 0.0 and tab.value(octahedron) == "250"
+}
+
+test "playing a family goes to the octahedron and back to the cube, and is undone in one step" {
+  tab = open_tab("/")
+  tab.set_frame_rate(5)
+  tab.click("Play octahedron 111")
+  var counts = List<Text>()
+  for _ in 0..40 {
+    wait(200ms)
+    counts.extend(tab.texts(css(".euler b:nth-of-type(3)")))
+  }
+
+  counts.dedup()
+  expect counts == ["14", "8", "14", "6", "14"]
+  tab.click("Pause octahedron 111")
+  paused_at = tab.value(octahedron)
+  wait(1s)
+  expect tab.value(octahedron) == paused_at
+  tab.click("Undo")
+  expect tab.value(octahedron) == "140" and tab.is_disabled("Undo")
+}
+
+test "any other change stops a family that's playing" {
+  tab = open_tab("/")
+  tab.set_frame_rate(5)
+  tab.click("Play octahedron 111")
+  wait(1s)
+  tab.click(each("Remove cube 100", "Remove octahedron 111", "Quartz", "Undo", "Add a family"))
+  before = tab.texts(css(".distance"))
+  wait(1s)
+  expect tab.texts(css(".distance")) == before and tab.count(css("[data-tip=Pause]")) == 0
 }

@@ -2,6 +2,7 @@
 import extra/undo
 import ./crystal/recipe { Recipe }
 import ./crystal/specimens
+import ./crystal/sweep { Sweep }
 
 pub var crystal: Recipe = specimens.all[0].recipe
 pub live model = @crystal.cut()
@@ -13,6 +14,27 @@ pub var history = undo.History<Recipe>.new(max_steps: 200)
 
 // The family whose slider is being moved. All of one slide is a single step for Undo.
 var sliding: Int? = none
+
+// The family whose slider is moving by itself.
+pub var playing: Int? = none
+
+task play {
+  restart on @playing
+
+  position = @playing else return
+  path = Sweep(@crystal, position)
+  began = await Window.next_frame()
+  loop {
+    distance = path.distance((await Window.next_frame() - began) / 1000.0)
+    move_family(position, @crystal.layers_at(@crystal.families[position].facing, distance))
+  }
+}
+
+pub fn toggle_play(position: Int) {
+  was_playing = @playing == position
+  settle()
+  if not was_playing { @playing = position }
+}
 
 pub fn replace_with(next: Recipe) {
   settle()
@@ -26,6 +48,11 @@ pub fn change(make_change: pure fn(edit Recipe)) {
 }
 
 pub fn slide(position: Int, layers: Int) {
+  if @playing is not none { settle() }
+  move_family(position, layers)
+}
+
+fn move_family(position: Int, layers: Int) {
   if layers == @crystal.families[position].layers { return }
   if @sliding != position { @history.record(@crystal) }
   @sliding = position
@@ -37,6 +64,7 @@ pub fn pick(position: Int?) { @picked = position }
 // Ends whatever refers to a family by its position, since the next change may move or remove it.
 pub fn settle() {
   @sliding = none
+  @playing = none
   @picked = none
 }
 

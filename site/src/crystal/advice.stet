@@ -18,6 +18,24 @@ pub fn vanishing_distance(crystal: Recipe, position: Int) -> F64? {
   touching_distance(without, crystal.families[position].facing)
 }
 
+// The distance at which a family is all that's left. It's none if the family can't close alone.
+pub fn takeover_distance(crystal: Recipe, position: Int) -> F64? {
+  var alone = copy crystal
+  for other in reverse 0..crystal.families.size {
+    if other != position { alone.remove(other) }
+  }
+
+  var shrink = F64.infinity()
+  for other, it in crystal.families {
+    if other == position { continue }
+    shrink =
+      min(shrink, crystal.distance(it.facing, it.layers) / try touching_distance(alone, it.facing))
+  }
+
+  own = crystal.families[position]
+  shrink * crystal.distance(own.facing, own.layers)
+}
+
 // Adds a family deep enough to be seen, but not so deep that it takes over the crystal.
 pub fn with_family(crystal: Recipe, indices: Miller) -> Recipe {
   touching = touching_distance(crystal, crystal.admit(indices)) else 1.4

@@ -5,6 +5,7 @@ ul { margin: 0; padding: 0; list-style: none; outline: none }
 h3 { flex: 1; margin: 0; font: 1.05rem/1.2 var(--font-heading); cursor: default }
 .gone .form-name { color: var(--muted-foreground) }
 .family p { display: flex; justify-content: space-between; width: 100%; margin: 0; color: var(--muted-foreground); font-size: 0.8rem }
+.play { color: var(--brass) }
 .distance { font-variant-numeric: tabular-nums }
 
 /* The track is solid as far as the family has faces. It's inset by half a thumb at each end. */

@@ -58,6 +58,9 @@ view Row(crystal: Recipe, position: Int, share: Share?) {
     <h3 on.pointerenter={bench.pick(position)} on.pointerleave={bench.pick(none)}>
       <span class="form-name">{forms.capitalized(name)}</span> " " <Indices symbol={symbol}/>
     </h3>
+    if share is not none and crystal.families.size > 1 {
+      <PlayButton position={position} family="{name} {symbol}"/>
+    }
     <button
       class="ghost icon small"
       aria-label="Remove {name} {symbol}"
@@ -81,6 +84,19 @@ view Row(crystal: Recipe, position: Int, share: Share?) {
       <span class="distance">"at {distance}"</span>
     </p>
   </li>
+}
+
+view PlayButton(position: Int, family: Str) {
+  is_playing = bench.playing == position
+
+  <button
+    class="ghost icon small play"
+    aria-label={if is_playing { "Pause {family}" } else { "Play {family}" }}
+    data-tip={if is_playing { "Pause" } else { "Watch it come and go" }}
+    on.click={bench.toggle_play(position)}
+  >
+    <Icon name={if is_playing { icons.pause } else { icons.play }}/>
+  </button>
 }
 
 // How far along its slider a family has faces.

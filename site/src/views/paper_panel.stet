@@ -1,6 +1,7 @@
 // The preview of the net, and the controls for printing it.
 import icons { Icon }
 import extra/zoomable { Zoomable }
+import ../bench
 import ../paper/net { Net }
 import ../printing
 import ./sheets { SheetView }
@@ -12,7 +13,14 @@ pub view PaperPanel() {
   <section class="drawer paper" aria-label="Paper model">
     <header>
       <h2 class="step">"Fold it from paper"</h2>
-      <button class="primary" disabled={printing.pattern is none} on.click={Window.print()}>
+      <button
+        class="primary"
+        disabled={printing.pattern is none}
+        on.click={
+          bench.settle()
+          Window.print()
+        }
+      >
         <Icon name={icons.printer}/>"Print"
       </button>
     </header>
