@@ -11,7 +11,8 @@ import ./unfold { Order, unfold }
 // The search stops after laying about this many faces, so that the net keeps up with a slider.
 const effort = 500
 
-pub data Net { sheets: List<Sheet>, pieces: Int, tabs: Int, shortest_edge: F64 }
+// `scale` is how many millimeters one of the solid's units takes.
+pub data Net { sheets: List<Sheet>, scale: F64, pieces: Int, tabs: Int, shortest_edge: F64 }
 
 // A cut edge: its number, and the face that carries its tab.
 data Seam { number: Int, holder: Int }
@@ -26,8 +27,9 @@ pub fn Net.new(model: Solid, size: ModelSize) -> Net {
     for part in pieces[i].parts { draw(edit sheets[spot.sheet], part, frame, model, seams) }
   }
 
-  shortest_edge = model.shortest_edge() * F64(size) / model.diameter()
-  Net { sheets, pieces: pieces.size, tabs: seams.size, shortest_edge }
+  scale = F64(size) / model.diameter()
+  shortest_edge = model.shortest_edge() * scale
+  Net { sheets, scale, pieces: pieces.size, tabs: seams.size, shortest_edge }
 }
 
 // Returns the pieces of the handiest unfolding that it finds, with the tallest first.
@@ -81,7 +83,7 @@ fn draw(edit paper: Sheet, part: Part, frame: Frame, model: Solid, seams: Map<In
     return
   }
 
-  paper.add_panel(model.faces[part.face].facet, part.shape, frame)
+  paper.add_panel(model.faces[part.face].facet, part, frame)
   for side, edge in model.faces[part.face].edges {
     if part.role == :hinged(edge) { paper.folds.push(sheet.line(part.shape, side, frame)) }
     if seams.get(edge) is some(seam) and seam.holder != part.face {

@@ -1,10 +1,11 @@
 // What's printed on one sheet, in millimeters from the top left corner of its room.
 import ../crystal/family { Facet }
+import ./piece { Part }
 import ./polygon { Polygon, V2 }
 import ./span { Frame }
 
 // `room` is the clear radius around the center, where a label can go.
-pub data Panel { facet: Facet, points: List<V2>, center: V2, room: F64 }
+pub data Panel { face: Int, facet: Facet, hinge: Int?, points: List<V2>, center: V2, room: F64 }
 
 pub data Line { from: V2, to: V2 }
 
@@ -32,10 +33,16 @@ pub fn line(shape: Polygon, side: Int, frame: Frame) -> Line {
   Line { from: frame.locate(from), to: frame.locate(to) }
 }
 
-pub fn Sheet.add_panel(edit self, facet: Facet, shape: Polygon, frame: Frame) {
-  points = shape.points.map(point => frame.locate(point))
-  center = shape.center()
-  @panels.push(Panel { facet, points, center: frame.locate(center), room: shape.clearance(center) })
+pub fn Sheet.add_panel(edit self, facet: Facet, part: Part, frame: Frame) {
+  center = part.shape.center()
+  @panels.push(Panel {
+    face: part.face,
+    facet,
+    hinge: if part.role is :hinged(edge) { edge } else { none },
+    points: part.shape.points.map(point => frame.locate(point)),
+    center: frame.locate(center),
+    room: part.shape.clearance(center),
+  })
 }
 
 pub fn Sheet.add_tab(edit self, number: Int, shape: Polygon, frame: Frame) {

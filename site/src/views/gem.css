@@ -6,6 +6,9 @@ path, circle { fill: none; stroke: white; stroke-linecap: round }
 .seen-edges { stroke-width: 0.55; stroke-opacity: 0.85 }
 .hidden-edges { stroke-width: 0.4; stroke-opacity: 0.5; stroke-dasharray: 1.4 1.8 }
 
+.leaves polygon { fill-opacity: 0.85 }
+.leaves .sheen { stroke: #fffd; stroke-width: 0.45; stroke-linejoin: round }
+
 .thumbnail { display: block; width: 100% }
 .thumbnail .seen-edges { stroke-width: 1.8; stroke-opacity: 0.7 }
 .thumbnail .hidden-edges { stroke-width: 1.2; stroke-opacity: 0.2; stroke-dasharray: none }

@@ -3,26 +3,40 @@ import ../crystal/recipe { Recipe }
 import ../crystal/tint { Tint }
 import ../drawing/camera { Camera }
 import ../drawing/paths
-import ../drawing/picture { Picture }
+import ../drawing/picture { Pane, Picture }
 
 // If a family is `picked`, the others are dimmed.
 pub view Gem(drawn: Picture, color: Tint, picked: Int? = none) {
   <g class="gem">
-    for i, pane in drawn.panes key i {
-      family = pane.facet.family
-      <polygon
-        class.front={pane.is_front}
-        class.dimmed={picked is some(other) and other != family}
-        points={paths.points(pane.points)}
-        fill="hsl({color.hue_of(family)} {color.saturation}% {pane.lightness.round_to(1)}%)"
-      />
-    }
+    for i, pane in drawn.panes key i { <Tinted pane={pane} color={color} picked={picked}/> }
     for i, pane in drawn.panes key i {
       if pane.is_front { <path class="sheen" d="M{paths.points(pane.points)}Z"/> }
     }
     <path class="hidden-edges" d={paths.strokes(drawn.hidden_edges)}/>
     <path class="seen-edges" d={paths.strokes(drawn.seen_edges)}/>
   </g>
+}
+
+// The faces of a crystal that's been opened up. Each has its own outline, since any may hide
+// another.
+pub view Leaves(panes: [Pane], color: Tint, picked: Int?) {
+  <g class="leaves">
+    for i, pane in panes key i {
+      <Tinted pane={pane} color={color} picked={picked}/>
+      <path class="sheen" d="M{paths.points(pane.points)}Z"/>
+    }
+  </g>
+}
+
+view Tinted(pane: Pane, color: Tint, picked: Int?) {
+  family = pane.facet.family
+
+  <polygon
+    class.front={pane.is_front}
+    class.dimmed={picked is some(other) and other != family}
+    points={paths.points(pane.points)}
+    fill="hsl({color.hue_of(family)} {color.saturation}% {pane.lightness.round_to(1)}%)"
+  />
 }
 
 pub view Thumbnail(crystal: Recipe, picked: Int? = none) {

@@ -3,9 +3,11 @@ import extra/gestures
 import ../bench
 import ../crystal/forms
 import ../crystal/solid { Solid }
+import ../drawing/peel
 import ../drawing/picture { Pane, Picture }
+import ../printing
 import ../turntable
-import ./gem { Gem }
+import ./gem { Gem, Leaves }
 import ./notation { FaceLabel }
 
 const degrees_a_pixel = 0.4
@@ -43,8 +45,14 @@ pub view Specimen(model: Solid) {
     on.pointerup={@pointers.lift(event)}
     on.pointercancel={@pointers.cancel(event)}
   >
-    <Gem drawn={@drawn} color={bench.crystal.tint} picked={bench.picked}/>
-    if turntable.shows_indices { <Labels panes={@drawn.panes}/> }
+    if turntable.unfolded > 0 and printing.pattern is some(pattern) {
+      panes =
+        peel.panes(model, pattern, turntable.eye, F64(turntable.unfolded) / F64(turntable.flat))
+      <Leaves panes={panes} color={bench.crystal.tint} picked={bench.picked}/>
+    } else {
+      <Gem drawn={@drawn} color={bench.crystal.tint} picked={bench.picked}/>
+      if turntable.shows_indices { <Labels panes={@drawn.panes}/> }
+    }
   </svg>
 }
 

@@ -53,3 +53,21 @@ test "it waits to be asked before it spins, for someone who prefers less motion"
   wait(200ms)
   expect edges(tab, "seen") != at_first
 }
+
+test "it unfolds by itself, and can be turned back or stopped partway" {
+  tab = open_tab("/")
+  tab.set_frame_rate(10)
+  tab.click("Unfold")
+  wait(3s)
+  expect tab.value("How far unfolded") == "500" and tab.count(css(".leaves .front")) == 14
+  tab.click("Fold up")
+  wait(500ms)
+  tab.click("Unfold")
+  tab.type("How far unfolded", "300")
+  tab.click("Pyrite")
+  wait(1s)
+  expect tab.value("How far unfolded") == "300" and tab.count(css(".leaves polygon")) == 12
+  tab.click("Fold up")
+  wait(3s)
+  expect tab.count(css(".leaves")) == 0 and edges(tab, "hidden") != ""
+}

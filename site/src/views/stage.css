@@ -16,3 +16,5 @@ hgroup p { height: 2lh; margin: 0; font: italic 1rem/1.25 var(--font-heading) }
 
 .unclosed { display: grid; justify-items: center; gap: 0.9rem; max-width: 24rem; margin: auto }
 .unclosed p { margin: 0; color: var(--muted-foreground) }
+.fold { min-width: 5.8rem }
+.toolbar input { flex: 0 1 9rem; min-width: 3rem }

@@ -36,6 +36,7 @@ view Toolbar() {
   <div class="toolbar">
     <button
       class="ghost small"
+      disabled={turntable.unfolded > 0}
       aria-pressed={turntable.is_spinning}
       on.click={turntable.toggle_spin()}
     >
@@ -43,11 +44,23 @@ view Toolbar() {
     </button>
     <button
       class="ghost small"
+      disabled={turntable.unfolded > 0}
       aria-pressed={turntable.shows_indices}
       on.click={turntable.toggle_indices()}
     >
       <Icon name={icons.tag}/>"Indices"
     </button>
+    <button class="small fold" on.click={turntable.toggle_unfolded()}>
+      <Icon name={icons.origami}/>
+      if turntable.is_opening { "Fold up" } else { "Unfold" }
+    </button>
+    <input
+      type="range"
+      aria-label="How far unfolded"
+      max={turntable.flat}
+      value={turntable.unfolded}
+      on.input={turntable.unfold_by_hand(value)}
+    />
   </div>
 }
 
