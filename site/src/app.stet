@@ -1,9 +1,10 @@
-import icons { Icon }
 import widgets/shortcuts
+import widgets/toasts
 import widgets/tooltips
 import ./bench
 import ./views/families { Families }
 import ./views/gem { Sheen }
+import ./views/masthead { Masthead }
 import ./views/paper_panel { PaperPanel }
 import ./views/sheets { Printout }
 import ./views/shelf { Shelf }
@@ -37,32 +38,6 @@ view Page() {
     <Printout/>
     <Sheen/>
     <tooltips.Tooltips/>
+    <toasts.ToastList/>
   </div>
-}
-
-view Masthead() {
-  <header class="masthead">
-    <h1>"A Cabinet of Crystals"</h1>
-    <p>"Grow a crystal face by face, then fold it from paper."</p>
-    <div class="tools">
-      <button
-        class="ghost icon"
-        aria-label="Undo"
-        data-tip="Undo"
-        disabled={not bench.history.can_undo()}
-        on.click={bench.step_back()}
-      >
-        <Icon name={icons.undo_2}/>
-      </button>
-      <button
-        class="ghost icon"
-        aria-label="Redo"
-        data-tip="Redo"
-        disabled={not bench.history.can_redo()}
-        on.click={bench.step_forward()}
-      >
-        <Icon name={icons.redo_2}/>
-      </button>
-    </div>
-  </header>
 }

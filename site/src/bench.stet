@@ -1,10 +1,12 @@
 // The crystal that's being worked on, and its history.
+import router
 import extra/undo
+import ./crystal/code
 import ./crystal/recipe { Recipe }
 import ./crystal/specimens
 import ./crystal/sweep { Sweep }
 
-pub var crystal: Recipe = specimens.all[0].recipe
+pub var crystal: Recipe = code.parse(router.query("crystal") else "") else specimens.all[0].recipe
 pub live model = @crystal.cut()
 
 // The family that the pointer is resting on.

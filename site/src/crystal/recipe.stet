@@ -40,6 +40,28 @@ pub fn Recipe.new(symmetry: Symmetry, tint: Tint) -> Recipe {
   Recipe { symmetry, axes: usual_axes(symmetry.system), families: [], tint }
 }
 
+// Returns none unless the page's own controls would allow all of this.
+pub fn Recipe.checked(
+  symmetry: Symmetry,
+  axes: Lattice,
+  tint: Tint,
+  families: [Family],
+) -> Recipe? {
+  if axes.system != symmetry.system or families.size > most_families { return none }
+  made = Recipe { symmetry, axes, families, tint }
+  for it in families {
+    if is_steep(it.facing) or it.facing.reduced() != it.facing { return none }
+    (least, most) = made.range(it.facing)
+    if it.layers < least or it.layers > most { return none }
+  }
+
+  made
+}
+
+fn is_steep(facing: Miller) -> Bool {
+  [facing.h, facing.k, facing.l].any(it => it.abs() > largest_index)
+}
+
 pub fn Recipe.cut(self) -> Solid? { solid.cut(@symmetry, @axes, @families) }
 
 // How far from the center a face is, when it has this many layers.
@@ -67,7 +89,7 @@ pub fn Recipe.has_twin(self, position: Int) -> Bool {
 pub fn Recipe.admit(self, indices: Miller) -> Miller {
   if @families.size >= most_families { fail Refusal.full }
   facing = indices.reduced() else fail Refusal.no_direction
-  if [facing.h, facing.k, facing.l].any(it => it.abs() > largest_index) { fail Refusal.too_steep }
+  if is_steep(facing) { fail Refusal.too_steep }
   related = @symmetry.related(facing)
   if @families.find_where(it => related.has(it.facing)) is some(twin) { fail Refusal.repeat(twin) }
   facing

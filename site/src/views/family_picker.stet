@@ -3,6 +3,7 @@ import icons { Icon }
 import widgets/dialog
 import ../bench
 import ../crystal/advice { Suggestion }
+import ../crystal/code
 import ../crystal/forms
 import ../crystal/miller { Miller }
 import ../crystal/recipe { Recipe, Refusal }
@@ -48,7 +49,7 @@ view OwnIndices(on.choose: Recipe) {
   var problem = ""
 
   fn add() {
-    [h, k, l] = @indices.filter_map(it => i8.of(try it.trim().to_int())) else {
+    [h, k, l] = @indices.filter_map(it => code.parse_index(it)) else {
       @problem = explain(:too_steep, bench.crystal)
       return
     }

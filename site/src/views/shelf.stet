@@ -1,11 +1,15 @@
 // The row of specimens to choose from.
 import ../bench
+import ../collection
 import ../crystal/recipe { Recipe }
 import ../crystal/specimens
 import ./gem { Thumbnail }
 
 pub view Shelf() {
   <ul class="shelf" aria-label="Specimens">
+    for kept in collection.kept {
+      <li><Niche name={kept.name} crystal={kept.crystal}/></li>
+    }
     for specimen in specimens.all {
       <li><Niche name={specimen.name} crystal={specimen.recipe}/></li>
     }
