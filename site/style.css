@@ -8,7 +8,7 @@
   --font-heading: "Iowan Old Style", "Palatino Linotype", Palatino, Georgia, "Liberation Serif", serif;
 }
 
-.cabinet { display: grid; grid-template: auto auto minmax(0, 1fr) / minmax(0, 1fr); height: 100dvh }
+.cabinet { display: grid; grid-template: auto auto minmax(0, 1fr) / minmax(0, 1fr); height: 100dvh; min-height: 36rem }
 
 .masthead { display: flex; align-items: center; gap: 1rem; padding: 0.5rem 1.25rem }
 .masthead h1 { margin: 0; color: var(--brass); font-size: 1.5rem; font-weight: 400 }
@@ -31,6 +31,25 @@
 
 .step { margin: 0; color: var(--brass); font: 400 1.25rem var(--font-heading) }
 .hint { margin: 0; color: var(--muted-foreground); font-size: 0.82rem; line-height: 1.4 }
+
+@media screen and (width < 70rem) {
+  .cabinet { display: block; height: auto; min-height: 100dvh }
+  .masthead p { display: none }
+  .bench { grid-template: minmax(36rem, auto) auto / 20rem minmax(0, 1fr) }
+  .drawer { overflow: visible }
+  .stage { position: sticky; top: 0; max-height: 100dvh }
+  .paper { grid-column: 1 / -1; padding-inline: max(1.25rem, 50% - 18rem) }
+}
+
+/* On a phone, the crystal stays in sight while its sliders scroll under it. */
+@media screen and (width < 44rem) {
+  .masthead { gap: 0; padding-inline: 0.75rem 0.25rem }
+  .masthead h1 { font-size: 1.2rem }
+  .tools { gap: 0 }
+  .bench { display: flex; flex-direction: column }
+  .stage { order: -1; z-index: 1; height: max(19rem, 50svh) }
+  .paper { z-index: 2 }
+}
 
 @page { margin: 10mm }
 

@@ -123,3 +123,17 @@ test "any other change stops a family that's playing" {
   wait(1s)
   expect tab.texts(css(".distance")) == before and tab.count(css("[data-tip=Pause]")) == 0
 }
+
+test "the page fits a phone" {
+  tab = open_tab("/")
+  tab.resize(360, 740)
+  tab.click("Quartz")
+  expect not tab.overflows_horizontally(css("html"))
+}
+
+test "clicking and typing at random breaks nothing" {
+  set_time_limit(120s)
+  tab = open_tab("/")
+  tab.set_frame_rate(2)
+  tab.run_random_steps(60)
+}

@@ -18,3 +18,10 @@ hgroup p { height: 2lh; margin: 0; font: italic 1rem/1.25 var(--font-heading) }
 .unclosed p { margin: 0; color: var(--muted-foreground) }
 .fold { min-width: 5.8rem }
 .toolbar input { flex: 0 1 9rem; min-width: 3rem }
+
+@media (width < 44rem) {
+  .stage { gap: 0.1rem; padding: 0.5rem; border-bottom: 1px solid var(--border) }
+  h2 { font-size: 1.35rem }
+  hgroup p, .euler { font-size: 0.85rem }
+  .euler b { font-size: 1rem }
+}
