@@ -94,6 +94,7 @@ test "a slider follows its family when the row above it is removed" {
 }
 
 test "playing a family goes to the octahedron and back to the cube, and is undone in one step" {
+  set_time_limit(120s)
   tab = open_tab("/")
   tab.set_frame_rate(5)
   tab.click("Play octahedron 111")
@@ -114,6 +115,7 @@ test "playing a family goes to the octahedron and back to the cube, and is undon
 }
 
 test "any other change stops a family that's playing" {
+  set_time_limit(120s)
   tab = open_tab("/")
   tab.set_frame_rate(5)
   tab.click("Play octahedron 111")

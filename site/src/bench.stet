@@ -15,7 +15,7 @@ pub var picked: Int? = none
 pub var history = undo.History<Recipe>.new(max_steps: 200)
 
 // The family whose slider is being moved. All of one slide is a single step for Undo.
-var sliding: Int? = none
+pub var sliding: Int? = none
 
 // The family whose slider is moving by itself.
 pub var playing: Int? = none

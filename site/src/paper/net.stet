@@ -8,8 +8,8 @@ import ./stencil { ModelSize, Stencils }
 import ./tally { is_complete }
 import ./unfold { Order, unfold }
 
-// The search stops after laying about this many faces, so that the net keeps up with a slider.
-const effort = 500
+// The search stops after laying about this many faces, so that nobody has to wait for it.
+const effort = 700
 
 // `scale` is how many millimeters one of the solid's units takes.
 pub data Net { sheets: List<Sheet>, scale: F64, pieces: Int, tabs: Int, shortest_edge: F64 }
@@ -17,8 +17,10 @@ pub data Net { sheets: List<Sheet>, scale: F64, pieces: Int, tabs: Int, shortest
 // A cut edge: its number, and the face that carries its tab.
 data Seam { number: Int, holder: Int }
 
-pub fn Net.new(model: Solid, size: ModelSize) -> Net {
-  pieces = best_pieces(model, size)
+// A draft is just as foldable, but takes the first unfolding without looking for a handier one.
+pub fn Net.new(model: Solid, size: ModelSize, is_draft: Bool = false) -> Net {
+  tries = if is_draft { 1 } else { (effort / model.faces.size).clamp(1, 20) }
+  pieces = best_pieces(model, size, tries)
   seams = number_seams(pieces)
   var sheets = List<Sheet>()
   for i, spot in spots_for(pieces) {
@@ -33,12 +35,11 @@ pub fn Net.new(model: Solid, size: ModelSize) -> Net {
 }
 
 // Returns the pieces of the handiest unfolding that it finds, with the tallest first.
-fn best_pieces(model: Solid, size: ModelSize) -> List<Piece> {
+fn best_pieces(model: Solid, size: ModelSize, tries: Int) -> List<Piece> {
   claim is_complete(result, model)
 
   stencils = Stencils(model, size)
   count = model.faces.size
-  tries = (effort / count).clamp(1, min(2 * count, 20))
   var best = tallest_first(unfold(model, stencils, 0, :longest))
   var least = trouble(best)
   for attempt in 1..tries {
