@@ -20,19 +20,19 @@ pub data Sample { symmetry: Symmetry, axes: Lattice, families: List<Family> }
 pub fn Sample.cut(self) -> Solid? { solid.cut(@symmetry, @axes, @families) }
 
 // Half of these have small indices and few layers, so that many planes pass exactly through one
-// corner. The rest have any indices at like distances, so that most faces show and some are
-// slivers.
+// corner. The rest have any indices, mostly at like distances, so that some faces are slivers.
 pub fn sample(group: Symmetry, seed: u32, most_families: Int) -> Sample {
   var rng = random.new(seed)
   choices = Lattice.all.filter(it => it.system == group.system)
   axes = choices[rng.below(choices.size)]
   is_coarse = rng.below(2) == 0
   reach = if is_coarse { 1 + rng.below(2) } else { 1 + rng.below(9) }
+  (nearest, spread) = if rng.below(3) == 0 { (15.0, 135.0) } else { (55.0, 12.0) }
   var families = List<Family>()
   for _ in 0..=rng.below(most_families) {
     indices = List.filled_by(3, _ => rng.below(2 * reach + 1) - reach)
     facing = Miller(indices[0], indices[1], indices[2]).reduced() else continue
-    fine = ((55.0 + 12.0 * rng.float()) / axes.spacing(facing)).to_int_clamped(1, 9999)
+    fine = ((nearest + spread * rng.float()) / axes.spacing(facing)).to_int_clamped(1, 9999)
     families.push(Family { facing, layers: if is_coarse { 1 + rng.below(4) } else { fine } })
   }
 

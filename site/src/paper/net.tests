@@ -1,3 +1,4 @@
+import ../crystal/code
 import ../crystal/samples { cut_cube, sample }
 import ../crystal/specimens
 import ../crystal/symmetry { Symmetry }
@@ -17,6 +18,14 @@ test "at 80 mm, each of the cabinet's specimens takes one sheet, and has no tiny
     made = Net(specimen.recipe.cut() else panic("a specimen is closed"), 80)
     expect (specimen.name, made.sheets.size) == (specimen.name, 1) and made.shortest_edge >= 5.0
   }
+}
+
+test "the roundest crystal splits for want of room between its faces, though it's small" {
+  families = "9_2_1_556.9_5_1_621.9_8_1_725.7_3_2_472.9_7_3_707.8_5_4_615.9_8_5_782.9_8_7_836"
+  ball = code.parse("oh.cube.aqua.{families}")?.cut() else panic("a ball is closed")
+  made = Net(ball, 30)
+  expect ball.faces.size == 8 * 48 and made.sheets.sum(it => it.panels.size) == 8 * 48
+  expect made.pieces > 1 and made.tabs == ball.corners.size + made.pieces - 2
 }
 
 // On a sheet, y runs down, so a shape that looks counterclockwise has its points the other way.

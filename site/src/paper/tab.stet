@@ -29,7 +29,8 @@ pub fn under(mate: Polygon, side: Int, taper: Taper) -> Polygon {
   (from_start, from_end) = (inward + along * start_lean, inward - along * end_lean)
 
   var depth = min(deepest, 0.85 * (end - start).length() / (start_lean + end_lean))
-  while not mate.holds(start + from_start * depth) or not mate.holds(end + from_end * depth) {
+  for _ in 0..100 {
+    if mate.holds(start + from_start * depth) and mate.holds(end + from_end * depth) { break }
     depth *= 0.85
   }
 

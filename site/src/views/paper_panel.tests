@@ -68,3 +68,16 @@ test "the net can be left white, and an open crystal can't be printed" {
   tab.click("Remove cube 100")
   expect tab.is_disabled("Print")
 }
+
+test "on paper there's nothing but the sheets, at their true size" {
+  tab = open_tab("/")
+  tab.type(octahedron, "180")
+  tab.type("Model size", "160")
+  expect tab.is_visible(css("h1")) and not tab.is_visible(css(".printout"))
+  tab.set_printing(true)
+  expect not tab.is_visible(css("h1")) and tab.count(css(".printout .glue-tab")) == 9
+
+  // At 96 pixels to the inch, 190 by 250 mm is 718 by 945.
+  boxes = tab.bounding_boxes(css(".printout svg"))
+  expect boxes.map(it => (it.width.round(), it.height.round())) == List.filled(3, (718.0, 945.0))
+}
