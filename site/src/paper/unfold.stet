@@ -19,7 +19,6 @@ pub fn unfold(model: Solid, stencils: Stencils, first: Int, order: Order) -> Lis
   var is_laid = List.filled(model.faces.size, false)
   var pieces: List<Piece> = [grow(model, stencils, edit is_laid, first, order)]
   while is_laid.find(false) is some(root) {
-    invariant is_laid.size == model.faces.size
     invariant every face in 0..model.faces.size { copies(pieces, face) == one_if(is_laid[face]) }
     invariant every edge in 0..model.edges.size {
       joints(pieces, edge) == one_if(is_closed(model.edges[edge], is_laid))
@@ -48,6 +47,7 @@ fn grow(
 
   var offers = offers_around(grown, 0, model, order)
   while offers.find_min_by(offer => offer.rank) is some(best) {
+    // The piece has just what has been laid since it was started.
     invariant accounts_for(grown.parts, model, old is_laid, is_laid)
 
     Offer { parent, edge, .. } = offers.remove(best)
@@ -115,6 +115,7 @@ fn lay(edit grown: Piece, model: Solid, stencils: Stencils, is_laid: [Bool], par
   size = grown.parts.size
   if not grown.add(part) { return false }
   for index, edge in model.edges {
+    // The earlier parts are untouched, so truncating brings back the piece as it was.
     invariant grown.parts.size > size and identical(grown.parts[..size], old grown.parts[..])
     invariant is_extended(grown.parts, old grown.parts, model, is_laid, part, index)
 
