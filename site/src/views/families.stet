@@ -23,6 +23,11 @@ pub view Families() {
         <Row crystal={bench.crystal} position={position} share={@shares.map(it => it[position])}/>
       }
     </ul>
+    if bench.crystal.families.size == 1 {
+      <p class="hint">
+        "One family keeps its shape however it grows. Give it another to compete with."
+      </p>
+    }
     is_full = bench.crystal.families.size >= recipe.most_families
     <button
       disabled={is_full}

@@ -5,6 +5,7 @@ with test_tabs
 test "a suggested family bevels the crystal, and isn't offered again" {
   tab = open_tab("/")
   tab.click("Remove octahedron 111")
+  expect tab.has_text(css(".controls"), "One family keeps its shape")
   tab.click("Add a family")
   expect tab.texts(css(".choice-name"))[..2] == ["Rhombic dodecahedron", "Octahedron"]
   tab.click(css(".choice:first-child"))
