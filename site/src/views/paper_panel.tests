@@ -81,3 +81,18 @@ test "on paper there's nothing but the sheets, at their true size" {
   boxes = tab.bounding_boxes(css(".printout svg"))
   expect boxes.map(it => (it.width.round(), it.height.round())) == List.filled(3, (718.0, 945.0))
 }
+
+test "a tab's number and its partner are in different places" {
+  tab = open_tab("/")
+  tab.type(octahedron, "180")
+  var places = Set<Text>()
+  for kind in ["tab", "edge"] {
+    for i in 1..=7 {
+      places.add(
+        tab.attribute(css(".preview .{kind}-numbers text:nth-child({i})"), "transform") else ""
+      )
+    }
+  }
+
+  expect places.size == 14
+}
