@@ -1,4 +1,4 @@
-import test_tabs { css, open_tab }
+import test_tabs { BrowserTab, css, open_tab }
 
 with test_tabs
 
@@ -55,6 +55,64 @@ test "edges that are too short to fold get a warning" {
   expect tab.is_visible(css(".fiddly"))
   tab.type("Model size", "120")
   expect not tab.is_visible(css(".fiddly"))
+}
+
+fn depth_of(corners: [(F64, F64)]) -> F64 {
+  (x, y) = corners[0]
+  (run, rise) = (corners[1].0 - x, corners[1].1 - y)
+  depths = corners.map(it => (run * (it.1 - y) - rise * (it.0 - x)).abs() / run.hypot(rise))
+  depths.max() else panic("a tab has corners")
+}
+
+// Leafs through the sheets, and returns how many tabs they have, and how many of them are under 3
+// mm deep or have a number under 1.8 mm.
+fn measure_tabs(tab: BrowserTab) -> (Int, Int) {
+  var count = 0, short = Set<Text>()
+  loop {
+    for kind in ["tab", "edge"] {
+      for i, number in tab.texts(css(".preview .{kind}-numbers text")) {
+        size = tab.attribute(css(".preview .{kind}-numbers text:nth-child({i + 1})"), "font-size")
+        if (size?.to_float() else panic("a number has a size")) < 1.8 { short.add(number) }
+        if kind == "edge" { continue }
+
+        count += 1
+        points = tab.attribute(css(".preview .glue-tab:nth-child({i + 1})"), "points")
+        if depth_of(corners_of(points else panic("a tab has points"))) < 3.0 { short.add(number) }
+      }
+    }
+
+    if not tab.is_visible("Next sheet") or tab.is_disabled("Next sheet") { break }
+    tab.click("Next sheet")
+  }
+
+  (count, short.size)
+}
+
+test "the tabs of an emerald and of a large zircon can be glued, and their numbers read" {
+  (mineral, size, tabs_less_pieces) = each(("Emerald", "80", 58), ("Zircon", "160", 48))
+  tab = open_tab("/")
+  tab.click(mineral)
+  tab.type("Model size", size)
+  pieces = tab.texts(css(".tally"))[0].cut(' ').0.to_int() else panic("the pieces come first")
+  expect measure_tabs(tab) == (tabs_less_pieces + pieces, 0)
+  expect not tab.is_visible(css(".fiddly"))
+}
+
+test "edges of 4.2 mm have room for full tabs and numbers" {
+  tab = open_tab("/?crystal=oh.cube.violet.1_0_0_60.1_1_1_175")
+  tab.type("Model size", "120")
+  expect measure_tabs(tab) == (24, 0) and not tab.is_visible(css(".fiddly"))
+}
+
+test "edges of 0.55 mm still print, and the warning counts their tabs" {
+  tab = open_tab("/?crystal=oh.cube.violet.1_0_0_60.1_1_1_179")
+  expect tab.count(css(".preview .panels polygon")) == 14
+
+  // Each of the eight triangles hangs by one side, and has two that are cut.
+  expect measure_tabs(tab) == (23, 16)
+  expect tab.texts(css(".fiddly")) == [
+    "16 tabs are under 3 mm deep or have numbers under 1.8 mm. Some edges are under 3 mm, and will be hard to fold. Try a larger model, or let the smallest faces grow out.",
+  ]
 }
 
 test "the net can be left white, and an open crystal can't be printed" {
