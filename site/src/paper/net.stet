@@ -11,6 +11,9 @@ import ./unfold { Order, unfold }
 // The search stops after laying about this many faces, so that nobody has to wait for it.
 const effort = 700
 
+// An edge that's shorter than this, in millimeters, is hard to fold or glue.
+pub const fiddly_edge = 3.0
+
 // `scale` is how many millimeters one of the solid's units takes.
 pub data Net { sheets: List<Sheet>, scale: F64, pieces: Int, tabs: Int, shortest_edge: F64 }
 
@@ -32,6 +35,13 @@ pub fn Net.new(model: Solid, size: ModelSize, is_draft: Bool = false) -> Net {
   scale = F64(size) / model.diameter()
   shortest_edge = model.shortest_edge() * scale
   Net { sheets, scale, pieces: pieces.size, tabs: seams.size, shortest_edge }
+}
+
+pub fn Net.needs_warning(self) -> Bool {
+  // The page warns of any net that would be hard to make, and of no other.
+  claim result == (@shortest_edge < 3.0 or any paper in @sheets { not sheet.is_workable(paper) })
+
+  @shortest_edge < fiddly_edge
 }
 
 // Returns the pieces of the handiest unfolding that it finds, with the tallest first.

@@ -1,8 +1,9 @@
+import extra/space
 import ../crystal/code
 import ../crystal/samples { cut_cube, sample }
 import ../crystal/specimens
 import ../crystal/symmetry { Symmetry }
-import ./polygon { Polygon, V2 }
+import ./polygon { Polygon, V2, are_apart }
 import ./sheet { Mark }
 
 test "a cube that's 52 mm from corner to corner has sides of 30 mm" {
@@ -97,6 +98,108 @@ test "everything is on the paper, right side out, with a fold for every edge" (
     for points in paper.tabs + paper.panels.map(it => it.points) {
       expect points.all(it => -1e-6 < it.x < 186.000001 and -1e-6 < it.y < 236.000001)
       expect as_seen(points).area() > 0.0
+    }
+  }
+}
+
+// The numbers of the tabs that are under 3 mm deep or in type under 1.8 mm, as the SVG has them.
+fn measured_short(made: Net) -> Set<Int> {
+  var short = Set<Int>()
+  for paper in made.sheets {
+    for i, points in paper.tabs {
+      shown = points.map(point => point.map(it => it.round_to(2)))
+      largest = shown[2..].map(tip => as_seen([shown[0], shown[1], tip]).area()).max() else 0.0
+      is_deep = 2.0 * largest / (shown[1] - shown[0]).length() >= 3.0
+      if not is_deep { short.add(paper.tab_marks[i].number) }
+    }
+
+    for mark in paper.tab_marks + paper.edge_marks {
+      if mark.size.round_to(2) < 1.8 { short.add(mark.number) }
+    }
+  }
+
+  short
+}
+
+test "from 80 mm up, no specimen has a short tab or a warning" {
+  set_time_limit(120s)
+  specimen = specimens.all[each(0..specimens.all.size)]
+  model = specimen.recipe.cut() else panic("a specimen is closed")
+  for size in 80..=160 {
+    // The slider stops at every fifth size, and a quick draft does for those between.
+    made = Net(model, size, is_draft: size % 5 != 0)
+    expect (specimen.name, size, measured_short(made).size) == (specimen.name, size, 0)
+    expect not made.needs_warning()
+  }
+}
+
+test "a net has a warning just if it has a short tab or a short edge" (
+  group: Symmetry,
+  seed: u32,
+  size: ModelSize,
+  is_draft: Bool,
+) {
+  model = sample(group, seed, 4).cut() else return
+  made = Net(model, size, is_draft: is_draft)
+  expect made.needs_warning() == (measured_short(made).size > 0 or made.shortest_edge < 3.0)
+}
+
+// Whether a face has room for a box of 10 by 6 mm on the middle of this side.
+fn is_roomy(face: Polygon, from: V2, to: V2) -> Bool {
+  along = (from - to).normalize_or_zero()
+  top = from.mix(to, 0.5) + along.perpendicular() * 6.0
+  (to - from).length() >= 10.0 and face.holds(top + along * 5.0) and face.holds(top - along * 5.0)
+}
+
+test "however crowded the net, a tab isn't short if either face of its edge has room for it" (
+  group: Symmetry,
+  seed: u32,
+  size: ModelSize,
+  is_draft: Bool,
+) {
+  model = sample(group, seed, 6).cut() else return
+  made = Net(model, size, is_draft: is_draft)
+  var roomy = Set<Int>()
+  for panel in made.sheets.flat_map(it => it.panels) {
+    for side, edge in model.faces[panel.face].edges {
+      (from, to) = Polygon(panel.points).side(side)
+      if is_roomy(as_seen(panel.points), from, to) { roomy.add(edge) }
+    }
+  }
+
+  short = measured_short(made)
+  for paper in made.sheets {
+    for mark in paper.edge_marks.filter(it => short.has(it.number)) {
+      (_, edge) = sides_where(paper, model, (from, to) => is_marked(from, to, mark))[0]
+      expect not roomy.has(edge)
+    }
+  }
+}
+
+// The box that a number's ink fills in a wide, bold font.
+fn ink(mark: Mark) -> Polygon {
+  ems = mark.label().bytes.sum(it => if it == '.' { 0.38 } else { 0.7 })
+  along = space.direction_from_degrees(mark.degrees) * mark.size
+  (right, up) = (along * (ems / 2.0), along.perpendicular() * 0.38)
+  Polygon([mark.at - right - up, mark.at + right - up, mark.at + right + up, mark.at - right + up])
+}
+
+test "each number is within its tab or its face, and clear of the other numbers" (
+  group: Symmetry,
+  seed: u32,
+  size: ModelSize,
+) {
+  model = sample(group, seed, 4).cut() else return
+  for paper in Net(model, size, is_draft: true).sheets {
+    for i, mark in paper.tab_marks {
+      expect ink(mark).points.all(it => as_seen(paper.tabs[i]).holds(it))
+    }
+
+    faces = paper.panels.map(it => as_seen(it.points))
+    inks = paper.edge_marks.map(ink)
+    for i, number in inks {
+      expect faces.any(face => number.points.all(it => face.holds(it)))
+      expect inks[..i].all(other => are_apart(number, other))
     }
   }
 }

@@ -3,6 +3,7 @@ import ../crystal/family { Facet }
 import ./piece { Part }
 import ./polygon { Polygon, V2 }
 import ./span { Frame }
+import ./tab
 
 // `room` is the clear radius around the center, where a label can go.
 pub data Panel { face: Int, facet: Facet, hinge: Int?, points: List<V2>, center: V2, room: F64 }
@@ -26,6 +27,18 @@ pub data Sheet {
   folds: List<Line> = [],
   tab_marks: List<Mark> = [],
   edge_marks: List<Mark> = [],
+}
+
+// A sheet is printed to a hundredth of a millimeter, so that's how it's measured.
+fn printed(millimeters: F64) -> F64 { millimeters.round_to(2) }
+
+fn printed_depth(points: [V2]) -> F64 { tab.depth(points.map(it => it.map(printed))) }
+
+// Each tab is deep enough to glue, and each number is large enough to read.
+pub spec fn is_workable(paper: Sheet) -> Bool {
+  (every points in paper.tabs { printed_depth(points) >= 3.0 })
+    and (every mark in paper.tab_marks { printed(mark.size) >= 1.8 })
+    and (every mark in paper.edge_marks { printed(mark.size) >= 1.8 })
 }
 
 pub fn line(shape: Polygon, side: Int, frame: Frame) -> Line {

@@ -12,6 +12,14 @@ const tapers: List<Taper> = [
   (0.7, 0.7), (2.0, 0.7), (0.7, 2.0), (2.0, 2.0), (4.5, 0.7), (0.7, 4.5), (8.0, 0.7), (0.7, 8.0),
 ].map(it => { Taper { start: it.0, end: it.1 } })
 
+// How far a tab reaches, square from the fold between its first two points.
+pub fn depth(points: [V2]) -> F64 {
+  along = (points[1] - points[0]).normalize_or_zero()
+  var farthest = 0.0
+  for point in points { farthest = max(farthest, along.cross(point - points[0]).abs()) }
+  farthest
+}
+
 // On a short edge, a long lean would leave a tab less than a millimeter deep.
 pub fn tapers_for(length: F64) -> List<Taper> {
   tapers.filter(it => it.start + it.end <= max(3.0, 0.85 * length))

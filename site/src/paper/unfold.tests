@@ -58,7 +58,13 @@ fn expect_true_shape(part: Part, model: Solid, scale: F64) {
   }
 }
 
-test "any net has true faces, hangs together and never overlaps" (
+fn expect_within_mate(part: Part, edge: Int, earlier: [Part], model: Solid, stencils: Stencils) {
+  holder = earlier.first_where(it => it.shows(part.face)) else panic("it hangs from nothing")
+  mate = stencils.beside(holder, edge, model.edges[edge].across(part.face))
+  expect part.shape.points.all(it => mate.holds(it))
+}
+
+test "any net has true faces and tabs that fit under them, hangs together and never overlaps" (
   group: Symmetry,
   seed: u32,
   size: ModelSize,
@@ -73,6 +79,10 @@ test "any net has true faces, hangs together and never overlaps" (
       expect (part.role == :root) == (i == 0)
       expect_attached(part, each_piece.parts[..i], model, stencils)
       if not part.is_tab() { expect_true_shape(part, model, scale) }
+      if part.role is :tab(edge) {
+        expect_within_mate(part, edge, each_piece.parts[..i], model, stencils)
+      }
+
       for other in each_piece.parts[..i] { expect shared_area(part.shape, other.shape) < 0.05 }
     }
   }

@@ -2,12 +2,9 @@
 import icons { Icon }
 import extra/zoomable { Zoomable }
 import ../bench
-import ../paper/net { Net }
+import ../paper/net { Net, fiddly_edge }
 import ../printing
 import ./sheets { SheetView }
-
-// An edge that's shorter than this, in millimeters, is hard to fold or glue.
-const fiddly_edge = 3.0
 
 pub view PaperPanel() {
   <section class="drawer paper" aria-label="Paper model">
@@ -91,7 +88,7 @@ view Preview(pattern: Net) {
       </button>
     </div>
   }
-  if pattern.shortest_edge < fiddly_edge {
+  if pattern.needs_warning() {
     <p class="hint fiddly">
       "Some edges are under {fiddly_edge.to_fixed(0)} mm, and will be hard to fold. Try a larger model, or let the smallest faces grow out."
     </p>
