@@ -1,5 +1,6 @@
 // The finished net: the best of several unfoldings, with its tabs numbered, laid out on sheets.
 import ../crystal/solid { Solid }
+import ./lettering
 import ./packing { Spot }
 import ./piece { Part, Piece }
 import ./sheet { Sheet }
@@ -95,11 +96,15 @@ fn draw(edit paper: Sheet, part: Part, frame: Frame, model: Solid, seams: Map<In
   }
 
   paper.add_panel(model.faces[part.face].facet, part, frame)
-  for side, edge in model.faces[part.face].edges {
-    if part.role == :hinged(edge) { paper.folds.push(sheet.line(part.shape, side, frame)) }
-    if seams.get(edge) is some(seam) and seam.holder != part.face {
-      paper.cuts.push(sheet.line(part.shape, side, frame))
-      paper.add_edge_mark(seam.number, part.shape, side, frame)
-    }
+  edges = model.faces[part.face].edges
+  numbers = edges.map(edge => {
+    if seams.get(edge) is some(seam) and seam.holder != part.face { seam.number } else { none }
+  })
+
+  settings = lettering.on_face(part.shape, numbers.map(it => it.map(lettering.width) else 0.0))
+  for side, edge in edges {
+    line = sheet.line(part.shape, side, frame)
+    if part.role == :hinged(edge) { paper.folds.push(line) }
+    if numbers[side] is some(number) { paper.add_cut_edge(number, settings[side], line, frame) }
   }
 }

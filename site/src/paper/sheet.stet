@@ -1,5 +1,6 @@
 // What's printed on one sheet, in millimeters from the top left corner of its room.
 import ../crystal/family { Facet }
+import ./lettering { Setting }
 import ./piece { Part }
 import ./polygon { Polygon, V2 }
 import ./span { Frame }
@@ -13,12 +14,7 @@ pub data Line { from: V2, to: V2 }
 // A tab's number, written along its edge.
 pub data Mark { number: Int, at: V2, degrees: F64, size: F64 }
 
-// A dot shows which way up to read a number such as 6, 9 or 68 once it has been cut out.
-pub fn Mark.label(self) -> Text {
-  digits = "{@number}"
-  can_flip = digits.bytes.all(it => it is '0' | '6' | '8' | '9')
-  if can_flip and (digits.has('6') or digits.has('9')) { "{digits}." } else { digits }
-}
+pub fn Mark.label(self) -> Text { lettering.label(@number) }
 
 pub data Sheet {
   panels: List<Panel> = [],
@@ -60,37 +56,23 @@ pub fn Sheet.add_panel(edit self, facet: Facet, part: Part, frame: Frame) {
 
 pub fn Sheet.add_tab(edit self, number: Int, shape: Polygon, frame: Frame) {
   @tabs.push(shape.points.map(point => frame.locate(point)))
-  @folds.push(line(shape, 0, frame))
+  fold = line(shape, 0, frame)
+  @folds.push(fold)
   for side in 1..shape.points.size { @cuts.push(line(shape, side, frame)) }
-  center = shape.center()
-  size = min(1.7 * shape.clearance(center), 4.0)
-  @tab_marks.push(Mark {
-    number,
-    at: frame.locate(center),
-    degrees: line(shape, 0, frame).slope(),
-    size,
-  })
+  @tab_marks.push(Mark(number, lettering.on_tab(shape, lettering.width(number)), fold, frame))
 }
 
-// Writes a tab's number just inside the side of a face that the tab is to be glued under.
-pub fn Sheet.add_edge_mark(edit self, number: Int, shape: Polygon, side: Int, frame: Frame) {
-  (from, to) = shape.side(side)
-  size = min(min(0.4 * (to - from).length(), 0.7 * shape.clearance(shape.center())), 3.2)
-  at = from.mix(to, 0.5) + (to - from).normalize_or_zero().perpendicular() * (0.75 * size)
-  @edge_marks.push(Mark {
-    number,
-    at: frame.locate(at),
-    degrees: line(shape, side, frame).slope(),
-    size,
-  })
+// Cuts the side of a face that a tab is to be glued under, and writes the tab's number by it.
+pub fn Sheet.add_cut_edge(edit self, number: Int, setting: Setting, side: Line, frame: Frame) {
+  @cuts.push(side)
+  @edge_marks.push(Mark(number, setting, side, frame))
+}
+
+fn Mark.new(number: Int, setting: Setting, along: Line, frame: Frame) -> Mark {
+  Mark { number, at: frame.locate(setting.at), degrees: along.slope(), size: setting.size }
 }
 
 // The line's angle in degrees, from -90 to 90, so that text along it is never upside down.
 fn Line.slope(self) -> F64 {
   ((@to.y - @from.y).atan2(@to.x - @from.x).to_degrees() + 90.0).floor_mod(180.0) - 90.0
-}
-
-test "only a number that could be misread upside down gets a dot" {
-  marks = [6, 8, 16, 90].map(number => Mark { number, at: V2.zero(), degrees: 0.0, size: 1.0 })
-  expect marks.map(it => it.label()) == ["6.", "8", "16", "90."]
 }
