@@ -38,11 +38,14 @@ pub fn Net.new(model: Solid, size: ModelSize, is_draft: Bool = false) -> Net {
   Net { sheets, scale, pieces: pieces.size, tabs: seams.size, shortest_edge }
 }
 
+// How many tabs fall short in their depth, or in the type of either of their numbers.
+pub fn Net.short_tabs(self) -> Int { Set.of(@sheets.flat_map(it => it.short_numbers())).size }
+
 pub fn Net.needs_warning(self) -> Bool {
   // The page warns of any net that would be hard to make, and of no other.
   claim result == (@shortest_edge < 3.0 or any paper in @sheets { not sheet.is_workable(paper) })
 
-  @shortest_edge < fiddly_edge
+  @shortest_edge < fiddly_edge or @short_tabs() > 0
 }
 
 // Returns the pieces of the handiest unfolding that it finds, with the tallest first.

@@ -133,7 +133,7 @@ test "from 80 mm up, no specimen has a short tab or a warning" {
   }
 }
 
-test "a net has a warning just if it has a short tab or a short edge" (
+test "a net counts its short tabs, and has a warning just if it has one or a short edge" (
   group: Symmetry,
   seed: u32,
   size: ModelSize,
@@ -141,6 +141,7 @@ test "a net has a warning just if it has a short tab or a short edge" (
 ) {
   model = sample(group, seed, 4).cut() else return
   made = Net(model, size, is_draft: is_draft)
+  expect made.short_tabs() == measured_short(made).size
   expect made.needs_warning() == (measured_short(made).size > 0 or made.shortest_edge < 3.0)
 }
 

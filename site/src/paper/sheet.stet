@@ -1,10 +1,10 @@
 // What's printed on one sheet, in millimeters from the top left corner of its room.
 import ../crystal/family { Facet }
-import ./lettering { Setting }
+import ./lettering { Setting, least_type }
 import ./piece { Part }
 import ./polygon { Polygon, V2 }
 import ./span { Frame }
-import ./tab
+import ./tab { least_depth }
 
 // `room` is the clear radius around the center, where a label can go.
 pub data Panel { face: Int, facet: Facet, hinge: Int?, points: List<V2>, center: V2, room: F64 }
@@ -15,6 +15,8 @@ pub data Line { from: V2, to: V2 }
 pub data Mark { number: Int, at: V2, degrees: F64, size: F64 }
 
 pub fn Mark.label(self) -> Text { lettering.label(@number) }
+
+fn Mark.is_readable(self) -> Bool { printed(@size) >= least_type }
 
 pub data Sheet {
   panels: List<Panel> = [],
@@ -35,6 +37,20 @@ pub spec fn is_workable(paper: Sheet) -> Bool {
   (every points in paper.tabs { printed_depth(points) >= 3.0 })
     and (every mark in paper.tab_marks { printed(mark.size) >= 1.8 })
     and (every mark in paper.edge_marks { printed(mark.size) >= 1.8 })
+}
+
+// The numbers of the tabs that are too shallow, or in type that's too small. One may come twice.
+pub fn Sheet.short_numbers(self) -> List<Int> {
+  claim result.is_empty() == is_workable(self)
+
+  small = (@tab_marks + @edge_marks).filter(it => not it.is_readable())
+  var numbers = small.map(it => it.number)
+  for i, points in @tabs {
+    is_deep = printed_depth(points) >= least_depth
+    if not is_deep { numbers.push(@tab_marks[i].number) }
+  }
+
+  numbers
 }
 
 pub fn line(shape: Polygon, side: Int, frame: Frame) -> Line {

@@ -2,6 +2,8 @@
 import vectors { vec2 }
 import ./polygon { Polygon, V2 }
 
+// A shallower tab than this can't be glued, in millimeters.
+pub const least_depth = 3.0
 const deepest = 7.0
 
 // How far each end of a tab leans in, for every millimeter of its depth.

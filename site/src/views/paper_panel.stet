@@ -2,7 +2,9 @@
 import icons { Icon }
 import extra/zoomable { Zoomable }
 import ../bench
+import ../paper/lettering { least_type }
 import ../paper/net { Net, fiddly_edge }
+import ../paper/tab { least_depth }
 import ../printing
 import ./sheets { SheetView }
 
@@ -88,11 +90,7 @@ view Preview(pattern: Net) {
       </button>
     </div>
   }
-  if pattern.needs_warning() {
-    <p class="hint fiddly">
-      "Some edges are under {fiddly_edge.to_fixed(0)} mm, and will be hard to fold. Try a larger model, or let the smallest faces grow out."
-    </p>
-  }
+  if pattern.needs_warning() { <Warning pattern={pattern}/> }
   <Zoomable
     class="preview light"
     label="The net"
@@ -102,4 +100,20 @@ view Preview(pattern: Net) {
   >
     <SheetView paper={pattern.sheets[shown]} number={shown + 1} count={count}/>
   </Zoomable>
+}
+
+view Warning(pattern: Net) {
+  short = pattern.short_tabs()
+  have_numbers = if short == 1 { "has a number" } else { "have numbers" }
+
+  <p class="hint fiddly">
+    if short > 0 {
+      "{short.with_noun("tab is", "tabs are")} under {least_depth.to_fixed(0)} mm deep or "
+      "{have_numbers} under {least_type.to_fixed(1)} mm. "
+    }
+    if pattern.shortest_edge < fiddly_edge {
+      "Some edges are under {fiddly_edge.to_fixed(0)} mm, and will be hard to fold. "
+    }
+    "Try a larger model, or let the smallest faces grow out."
+  </p>
 }

@@ -115,6 +115,16 @@ test "edges of 0.55 mm still print, and the warning counts their tabs" {
   ]
 }
 
+test "a face that's too small for its numbers gets a warning, though no edge is short" {
+  tab = open_tab("/")
+  tab.click("Gypsum")
+  tab.type("Model size", "35")
+  (_, short) = measure_tabs(tab)
+  expect tab.texts(css(".fiddly")) == [
+    "{short} tabs are under 3 mm deep or have numbers under 1.8 mm. Try a larger model, or let the smallest faces grow out.",
+  ]
+}
+
 test "the net can be left white, and an open crystal can't be printed" {
   tab = open_tab("/")
   tab.click("Remove octahedron 111")
