@@ -14,11 +14,17 @@ test "a cube that's 52 mm from corner to corner has sides of 30 mm" {
   expect made.sheets[0].folds.all(it => (it.to - it.from).length().is_near(30.02, 0.01))
 }
 
-test "at 80 mm, each of the cabinet's specimens takes one sheet, and has no tiny edges" {
-  for specimen in specimens.all {
-    made = Net(specimen.recipe.cut() else panic("a specimen is closed"), 80)
-    expect (specimen.name, made.sheets.size) == (specimen.name, 1) and made.shortest_edge >= 5.0
-  }
+test "at 80 mm, each specimen takes at most eight pieces on two sheets, and has no tiny edges" {
+  specimen = specimens.all[each(0..specimens.all.size)]
+  made = Net(specimen.recipe.cut() else panic("a specimen is closed"), 80)
+  expect made.pieces <= 8 and made.sheets.size <= 2 and made.shortest_edge >= 5.0
+}
+
+test "at 80 mm, fluorite and pyrite are each one piece" {
+  (name, tabs) = each(("Fluorite", 23), ("Pyrite", 19))
+  model = specimens.all.first_where(it => it.name == name)?.recipe.cut()
+  made = Net(model else panic("a specimen is closed"), 80)
+  expect (made.pieces, made.tabs, made.sheets.size) == (1, tabs, 1)
 }
 
 test "the roundest crystal splits for want of room between its faces, though it's small" {

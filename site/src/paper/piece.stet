@@ -15,7 +15,8 @@ pub fn Part.shows(self, face: Int) -> Bool { @face == face and not @is_tab() }
 
 pub fn Part.joins(self, edge: Int) -> Bool { @role == :hinged(edge) or @role == :tab(edge) }
 
-// spans[i] is the room that the first i parts take.
+// spans[i] is the room that the first i parts take, along with any that were removed from among
+// them.
 pub type Piece { pub readonly parts: List<Part>, spans: List<Span> }
   // No face or tab ever covers another.
   claim every later in 0..@parts.size {
@@ -28,7 +29,8 @@ pub fn Piece.new() -> Piece { Piece { parts: [], spans: [Span()] } }
 pub fn Piece.add(edit self, take part: Part) -> Bool {
   claim identical(@parts, if result { old @parts + [old part] } else { old @parts })
 
-  if not @parts.all(other => are_apart(other.shape, part.shape)) { return false }
+  // The latest parts are the likeliest to be in the way.
+  if @parts.find_last_where(it => not are_apart(it.shape, part.shape)) is not none { return false }
   wider = @spans[@parts.size].including(part.shape.points)
   if not wider.fits() { return false }
   @parts.push(part)
@@ -40,6 +42,12 @@ pub fn Piece.add(edit self, take part: Part) -> Bool {
 pub fn Piece.truncate(edit self, size: Size) {
   @parts.truncate(size)
   @spans.truncate(size + 1)
+}
+
+// Lets other parts go where this one was. The piece's frame may still leave room for it.
+pub fn Piece.remove(edit self, position: Int) -> Part {
+  _ = @spans.remove(position + 1)
+  @parts.remove(position)
 }
 
 pub fn Piece.frame(self) -> Frame {
@@ -58,4 +66,11 @@ test "a piece refuses a part that overlaps or runs off the sheet, until room is 
   expect not piece.add(square(-100.0, 100.0))
   piece.truncate(1)
   expect piece.add(square(-100.0, 100.0)) and piece.parts.size == 2
+}
+
+test "a part that's removed makes way for another, and the later ones stay" {
+  var piece = Piece()
+  expect piece.add(square(0.0, 10.0)) and piece.add(square(10.0, 10.0))
+  expect piece.remove(0).shape.points[0].x == 0.0
+  expect piece.add(square(-10.0, 20.0)) and not piece.add(square(10.0, 10.0))
 }

@@ -55,6 +55,19 @@ pub fn Polygon.clearance(self, point: V2) -> F64 {
 
 pub fn Polygon.holds(self, point: V2) -> Bool { @clearance(point) >= -tolerance }
 
+// The part of the shape that's farther than `point` in the direction `toward`. There has to be one.
+pub fn Polygon.beyond(self, point: V2, toward: V2) -> Polygon {
+  var kept = List<V2>()
+  for i in 0..@points.size {
+    (from, to) = @side(i)
+    (here, there) = (toward.dot(from - point), toward.dot(to - point))
+    if here > 0.0 { kept.push(from) }
+    if (here > 0.0) != (there > 0.0) { kept.push(from.mix(to, here / (here - there))) }
+  }
+
+  Polygon(kept)
+}
+
 // Two convex shapes are apart just when there's a gap between them along a side of one.
 pub fn are_apart(a: Polygon, b: Polygon) -> Bool {
   boxes_miss = a.high.x < b.low.x or b.high.x < a.low.x or a.high.y < b.low.y or b.high.y < a.low.y

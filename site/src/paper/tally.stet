@@ -1,6 +1,7 @@
 // What it means for a net to be complete. Only claims use these.
 import ../crystal/solid { Edge, Solid }
 import ./piece { Part, Piece }
+import ./tab { Tabs }
 
 pub spec fn copies(pieces: [Piece], face: Int) -> Int {
   pieces.sum(it => it.parts.count(part => part.shows(face)))
@@ -21,13 +22,14 @@ pub spec fn one_if(condition: Bool) -> Int {
   if condition { 1 } else { 0 }
 }
 
-// An edge gets its fold or its tab when the second of its faces is laid.
-pub spec fn is_closed(edge: Edge, is_laid: [Bool]) -> Bool {
-  is_laid[edge.left] and is_laid[edge.right]
+// An edge has its fold or its tab once each face that could carry the tab has been laid.
+pub spec fn is_closed(edge: Edge, tabs: Tabs, is_laid: [Bool]) -> Bool {
+  (is_laid[edge.left] or tabs.on_left.is_empty())
+    and (is_laid[edge.right] or tabs.on_right.is_empty())
 }
 
 // The parts are just those for the faces and edges that were laid between `before` and `after`.
-pub spec fn accounts_for(parts: [Part], model: Solid, before: [Bool], after: [Bool]) -> Bool {
+pub spec fn accounts_for(parts: [Part], model: Solid, tabs: [Tabs], before: [Bool], after: [Bool]) -> Bool {
   before.size == model.faces.size
     and after.size == model.faces.size
     and (every face in 0..model.faces.size {
@@ -35,7 +37,7 @@ pub spec fn accounts_for(parts: [Part], model: Solid, before: [Bool], after: [Bo
     })
     and (every index in 0..model.edges.size {
       parts.count(part => part.joins(index))
-        == one_if(is_closed(model.edges[index], after))
-          - one_if(is_closed(model.edges[index], before))
+        == one_if(is_closed(model.edges[index], tabs[index], after))
+          - one_if(is_closed(model.edges[index], tabs[index], before))
     })
 }

@@ -91,3 +91,29 @@ test "any net has true faces and tabs that fit under them, hangs together and ne
   expect tabs.size == model.corners.size + pieces.size - 2
   expect tabs.all(it => it.shape.area() > 0.0)
 }
+
+// The depth of each cut edge's tab, as far as 3 mm. Edges that are too short for a digit are left
+// out.
+fn depths(pieces: [Piece]) -> Map<Int, F64> {
+  var found = Map<Int, F64>()
+  for part in parts_of(pieces) {
+    if part.role is :tab(edge) and part.shape.length(0) > 1.501 {
+      found[edge] = min(tab.depth(part.shape.points), 3.0)
+    }
+  }
+
+  found
+}
+
+test "how far a tab falls short doesn't depend on how the net is laid out" (
+  group: Symmetry,
+  seed: u32,
+  size: ModelSize,
+) {
+  model = sample(group, seed, 6).cut() else return
+  stencils = Stencils(model, size)
+  one_way = depths(unfold(model, stencils, 0, :longest))
+  for edge, depth in depths(unfold(model, stencils, model.faces.size - 1, :nearest)) {
+    if one_way.get(edge) is some(other) { expect depth.is_near(other, 0.01) }
+  }
+}
