@@ -36,25 +36,71 @@ pub fn on_tab(shape: Polygon, ems: F64) -> Setting {
   Setting { at: start + along * middle + along.perpendicular() * (top - size / 2.0), size }
 }
 
-// The place for a number, just inside the middle of a face's side. `wanted` is the type that suits
-// the side and the face, if nothing is in the way.
-data Slot { middle: V2, inward: V2, ems: F64, wanted: F64 }
+// How far into its face a number's center is, and how far it reaches, in ems.
+const inset = 0.75
+const rise = 1.15
 
-// How far the number reaches from the middle of its side, in ems, times the length of `toward`.
+// Places are chosen for this width, so that they don't depend on which numbers a face gets.
+const typical_width = 2.0
+
+// The place for a number, just inside a face's side at `foot`. `wanted` is the type that suits
+// the side and the face, if nothing is in the way.
+data Slot { foot: V2, inward: V2, ems: F64, wanted: F64 }
+
+// How far the number reaches from its foot, in ems, times the length of `toward`.
 fn Slot.reach(self, toward: V2) -> F64 {
-  @ems / 2.0 * @inward.cross(toward).abs() + 1.15 * max(@inward.dot(toward), 0.0)
+  @ems / 2.0 * @inward.cross(toward).abs() + rise * max(@inward.dot(toward), 0.0)
+}
+
+// The largest type that leaves a gap from the other number, in the direction `toward`. The two
+// share the way in equal type, unless the other wants less.
+fn Slot.size_beside(self, other: Slot, toward: V2) -> F64 {
+  (way, own, others) = (toward.dot(other.foot - @foot), @reach(toward), other.reach(-toward))
+  max(way / (own + others), (way - others * other.wanted) / own)
+}
+
+// The place nearest to the middle of a side where a number is least pinched by the corners.
+fn clear_of_corners(shape: Polygon, side: Int) -> V2 {
+  (from, to) = shape.side(side)
+  length = shape.length(side)
+  (before, after) = (berth(shape, side), berth(shape, (side + 1) % shape.points.size))
+  if before + after >= length { return from.mix(to, before / (before + after)) }
+  from.mix(to, min(max(0.5, before / length), 1.0 - after / length))
+}
+
+// How far from a corner a readable number's middle has to be, to stay in its half of the angle.
+fn berth(shape: Polygon, corner: Int) -> F64 {
+  (at, next) = shape.side(corner)
+  previous = shape.points[(corner + shape.points.size - 1) % shape.points.size]
+  (one, other) = ((next - at).normalize_or_zero(), (previous - at).normalize_or_zero())
+  least_type * (typical_width / 2.0 + rise * (one + other).length() / (one - other).length())
 }
 
 // Sets a number inside each side of a face, clear of the other sides and their numbers. `widths`
 // has each number's width in ems, or 0 for a side that has none. With fewer or narrower numbers,
 // none gets smaller type.
 pub fn on_face(shape: Polygon, widths: [F64]) -> List<Setting> {
+  // The numbers go at the middles of their sides, unless moving them leaves them more readable.
+  middles = List.filled_by(widths.size, side => shape.side(side).0.mix(shape.side(side).1, 0.5))
+  moved = List.filled_by(widths.size, side => clear_of_corners(shape, side))
+  lacking = shortfall(shape, middles)
+  should_move = lacking > 0.0 and shortfall(shape, moved) < lacking
+  set_at(shape, if should_move { moved } else { middles }, widths)
+}
+
+// How much type would be lacking in all, with a typical number at each of these places.
+fn shortfall(shape: Polygon, feet: [V2]) -> F64 {
+  set_at(shape, feet, List.filled(feet.size, typical_width))
+    .sum(it => max(least_type - it.size, 0.0))
+}
+
+fn set_at(shape: Polygon, feet: [V2], widths: [F64]) -> List<Setting> {
   room = shape.clearance(shape.center())
   slots = List.filled_by(widths.size, side => {
     (from, to) = shape.side(side)
     length = shape.length(side)
     Slot {
-      middle: from.mix(to, 0.5),
+      foot: feet[side],
       inward: (to - from).normalize_or_zero().perpendicular(),
       ems: widths[side],
       wanted: min(min(0.4 * length, 0.7 * room).clamp(least_type, 3.2), 0.7 * length),
@@ -66,15 +112,19 @@ pub fn on_face(shape: Polygon, widths: [F64]) -> List<Setting> {
     var size = slot.wanted
     for i, other in slots {
       if i == side { continue }
-      apart = other.middle - slot.middle
-      size = min(size, -other.inward.dot(apart) / slot.reach(-other.inward))
+      apart = other.foot - slot.foot
+      gap = -other.inward.dot(apart)
+      size = min(size, gap / slot.reach(-other.inward))
+
+      // A number has to be nearer to its own side than to any other.
+      across = slot.inward - other.inward
+      size = min(size, 0.98 * gap / (inset * across.dot(slot.inward)))
       if other.ems == 0.0 { continue }
 
-      // Two numbers share the way between them in equal type, unless the other wants less.
-      (way, own, others) = (apart.length_squared(), slot.reach(apart), other.reach(-apart))
-      size = min(size, max(way / (own + others), (way - others * other.wanted) / own))
+      // A gap will do either on the line between the two, or across the angle between their sides.
+      size = min(size, max(slot.size_beside(other, apart), slot.size_beside(other, across)))
     }
 
-    Setting { at: slot.middle + slot.inward * (0.75 * size), size }
+    Setting { at: slot.foot + slot.inward * (inset * size), size }
   })
 }

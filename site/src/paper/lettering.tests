@@ -14,8 +14,19 @@ test "a number is in the middle of a wide tab, and by the fold of a pointed one"
 }
 
 test "a narrow face's number is readable, unless it has to share the width with another" {
-  strip = shape_of([(0.0, 0.0), (40.0, 0.0), (40.0, 2.3), (0.0, 2.3)])
+  strip = shape_of([(0.0, 0.0), (40.0, 0.0), (40.0, 3.45), (0.0, 3.45)])
   expect on_face(strip, [1.5, 0.0, 0.0, 0.0])[0].size == 1.8
   shared = on_face(strip, [1.5, 0.0, 1.5, 0.0])
-  expect shared[0].size.is_near(1.0, 1e-9) and shared[2].size.is_near(1.0, 1e-9)
+  expect shared[0].size.is_near(1.5, 1e-9) and shared[2].size.is_near(1.5, 1e-9)
+}
+
+test "numbers move along their sides, away from a corner that's too sharp for them" {
+  spike = shape_of([(0.0, 0.0), (30.0, -3.0), (30.0, 3.0)])
+  found = on_face(spike, [1.5, 0.0, 1.5])
+  expect [found[0], found[2]].all(it => it.size == 1.8 and it.at.x > 20.0)
+}
+
+test "a number stays nearer to its own side than to the one across from it" {
+  strip = shape_of([(0.0, 0.0), (40.0, 0.0), (40.0, 2.3), (0.0, 2.3)])
+  expect 1.1 < on_face(strip, [1.5, 0.0, 0.0, 0.0])[0].at.y < 1.15
 }

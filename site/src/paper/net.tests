@@ -53,8 +53,10 @@ fn sides_where(paper: Sheet, model: Solid, matches: fn(V2, V2) -> Bool) -> List<
 }
 
 fn is_marked(from: V2, to: V2, mark: Mark) -> Bool {
-  inward = (from - to).normalize_or_zero().perpendicular()
-  (from.mix(to, 0.5) + inward * (0.75 * mark.size) - mark.at).length() < 1e-6
+  along = (from - to).normalize_or_zero()
+  along.cross(mark.at - to).is_near(0.75 * mark.size, 1e-6)
+    and 0.0 < along.dot(mark.at - to) < (from - to).length()
+    and along.cross(space.direction_from_degrees(mark.degrees)).abs() < 1e-6
 }
 
 test "each number is on one tab, and on the other face of that tab's edge" (
@@ -62,7 +64,14 @@ test "each number is on one tab, and on the other face of that tab's edge" (
   seed: u32,
   size: ModelSize,
 ) {
-  model = sample(group, seed, 4).cut() else return
+  expect_numbers_paired(sample(group, seed, 4).cut() else return, size)
+}
+
+test "a number on a tiny square belongs to just one of its sides" {
+  expect_numbers_paired(sample(:c4, 3732162576, 4).cut() else panic("this one is closed"), 30)
+}
+
+fn expect_numbers_paired(model: Solid, size: ModelSize) {
   made = Net(model, size)
   var on_tabs = Map<Int, List<(Int, Int)>>(), on_faces = Map<Int, List<(Int, Int)>>()
   for paper in made.sheets {

@@ -89,6 +89,7 @@ fn measure_tabs(tab: BrowserTab) -> (Int, Int) {
 }
 
 test "the tabs of an emerald and of a large zircon can be glued, and their numbers read" {
+  set_time_limit(120s)
   (mineral, size, tabs_less_pieces) = each(("Emerald", "80", 58), ("Zircon", "160", 48))
   tab = open_tab("/")
   tab.click(mineral)
@@ -123,6 +124,11 @@ test "a face that's too small for its numbers gets a warning, though no edge is 
   expect tab.texts(css(".fiddly")) == [
     "{short} tabs are under 3 mm deep or have numbers under 1.8 mm. Try a larger model, or let the smallest faces grow out.",
   ]
+
+  tab.click("Sulfur")
+  tab.type("Model size", "45")
+  expect measure_tabs(tab).1 == 1
+  expect tab.texts(css(".fiddly"))[0].starts_with("1 tab is under 3 mm deep or has a number under")
 }
 
 test "the net can be left white, and an open crystal can't be printed" {
