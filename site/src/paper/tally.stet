@@ -29,7 +29,13 @@ pub spec fn is_closed(edge: Edge, tabs: Tabs, is_laid: [Bool]) -> Bool {
 }
 
 // The parts are just those for the faces and edges that were laid between `before` and `after`.
-pub spec fn accounts_for(parts: [Part], model: Solid, tabs: [Tabs], before: [Bool], after: [Bool]) -> Bool {
+pub spec fn accounts_for(
+  parts: [Part],
+  model: Solid,
+  tabs: [Tabs],
+  before: [Bool],
+  after: [Bool],
+) -> Bool {
   before.size == model.faces.size
     and after.size == model.faces.size
     and (every face in 0..model.faces.size {
