@@ -3,6 +3,7 @@ import ../crystal/code
 import ../crystal/samples { cut_cube, sample }
 import ../crystal/specimens
 import ../crystal/symmetry { Symmetry }
+import ./gauges { as_seen }
 import ./polygon { Polygon, V2, are_apart }
 import ./sheet { Mark }
 
@@ -34,9 +35,6 @@ test "the roundest crystal splits for want of room between its faces, though it'
   expect ball.faces.size == 8 * 48 and made.sheets.sum(it => it.panels.size) == 8 * 48
   expect made.pieces > 1 and made.tabs == ball.corners.size + made.pieces - 2
 }
-
-// On a sheet, y runs down, so a shape that looks counterclockwise has its points the other way.
-fn as_seen(points: [V2]) -> Polygon { Polygon(points.reversed()) }
 
 // Goes by the printed sheet alone to find which sides of which faces pass a test, as (face, edge).
 fn sides_where(paper: Sheet, model: Solid, matches: fn(V2, V2) -> Bool) -> List<(Int, Int)> {

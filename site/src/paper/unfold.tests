@@ -1,6 +1,6 @@
 import ../crystal/samples { cut_cube, sample }
 import ../crystal/symmetry { Symmetry }
-import ./polygon { Polygon, V2 }
+import ./gauges { shared_area }
 import ./stencil { ModelSize }
 
 fn parts_of(pieces: [Piece]) -> List<Part> { pieces.flat_map(it => it.parts) }
@@ -13,26 +13,6 @@ test "a small cube is one piece with seven tabs, and a large one splits" {
   // Its sides are 92 mm, so a sheet holds three faces at most, and fewer once they have tabs.
   large = unfold(cube, Stencils(cube, 160), 0, :longest)
   expect large.size == 3 and parts_of(large).count(it => it.is_tab()) == 9
-}
-
-// This finds an overlap by clipping one shape to the other, which isn't how `are_apart` does.
-fn shared_area(a: Polygon, b: Polygon) -> F64 {
-  var points = copy a.points
-  for side in 0..b.points.size {
-    (from, to) = b.side(side)
-    var kept = List<V2>()
-    for i, point in points {
-      next = points[(i + 1) % points.size]
-      (here, there) = ((to - from).cross(point - from), (to - from).cross(next - from))
-      if here > 0.0 { kept.push(point) }
-      if (here > 0.0) != (there > 0.0) { kept.push(point.mix(next, here / (here - there))) }
-    }
-
-    if kept.is_empty() { return 0.0 }
-    points = kept
-  }
-
-  Polygon(points).area()
 }
 
 fn expect_attached(part: Part, earlier: [Part], model: Solid, stencils: Stencils) {
