@@ -2,7 +2,7 @@
 .glue-tab { fill: #ececec }
 .panels { fill: #0007; font-size: 3px }
 path { fill: none; stroke: #222; stroke-width: 0.3; stroke-linecap: round }
-.folds { stroke-width: 0.2; stroke-dasharray: 1.4 1.1 }
+.folds { stroke-width: 0.2 }
 .tab-numbers, .edge-numbers { text-anchor: middle }
 .tab-numbers { font-weight: 600 }
 .legend { font: 3px var(--font-heading) }

@@ -28,7 +28,7 @@ pub view SheetView(paper: Sheet, number: Int, count: Int) {
   >
     for i, points in paper.tabs key i { <polygon class="glue-tab" points={paths.points(points)}/> }
     <Panels paper={paper}/>
-    <path class="folds" d={paths.strokes(paper.folds)}/>
+    <path class="folds" stroke-dasharray="1.4 1.1" d={paths.strokes(paper.folds)}/>
     <path class="cuts" d={paths.strokes(paper.cuts)}/>
     <g class="tab-numbers"><Marks marks={paper.tab_marks}/></g>
     <g class="edge-numbers"><Marks marks={paper.edge_marks}/></g>

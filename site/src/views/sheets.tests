@@ -1,0 +1,116 @@
+// The tests in paper/ show that a Net is right. These show that it's what gets printed.
+import test_tabs { BrowserTab, css, open_tab }
+import vectors { vec2 }
+import ../crystal/code
+import ../crystal/specimens
+import ../paper/net { Net }
+import ../paper/polygon { V2 }
+import ../paper/stencil { ModelSize }
+import ./reading { expect_points, number_in, points_of, strokes_of }
+
+with test_tabs
+
+// Opens a mineral at a size, and returns the net that the page should have.
+fn open_mineral(name: Str, size: ModelSize) -> (BrowserTab, Net) {
+  crystal = specimens.all.first_where(it => it.name == name)?.recipe else panic("no such mineral")
+  tab = open_tab("/?crystal={code.write(crystal)}")
+  tab.type("Model size", "{size}")
+  (tab, Net(crystal.cut() else panic("a specimen is closed"), size))
+}
+
+fn expect_polygons(tab: BrowserTab, selector: Str, wanted: [List<V2>]) {
+  expect tab.count(css(selector)) == wanted.size
+  for i, points in wanted {
+    expect_points(points_of(tab, "{selector}:nth-of-type({i + 1})", "points"), points)
+  }
+}
+
+fn expect_marks(tab: BrowserTab, selector: Str, wanted: [Mark]) {
+  expect tab.texts(css(selector)).map(it => it.replace(".", "")) == wanted.map(it => "{it.number}")
+  for i, mark in wanted {
+    text = css("{selector}:nth-child({i + 1})")
+    transform = (tab.attribute(text, "transform") else "").replace("(", " ").replace(")", " ")
+    ["translate", x, y, "rotate", degrees] = transform.words().list() else panic("{transform}")
+    expect_points([vec2(number_in(x), number_in(y))], [mark.at])
+    expect number_in(degrees).is_near(mark.degrees, 0.0501)
+    expect number_in(tab.attribute(text, "font-size") else "").is_near(mark.size, 0.00501)
+  }
+}
+
+fn expect_drawn(tab: BrowserTab, svg: Str, paper: Sheet) {
+  expect tab.attribute(css(svg), "viewBox") == "-2 -2 190 250"
+  expect_polygons(tab, "{svg} .panels polygon", paper.panels.map(it => it.points))
+  expect_polygons(tab, "{svg} .glue-tab", paper.tabs)
+  expect_points(strokes_of(tab, "{svg} .cuts"), paper.cuts.flat_map(it => [it.from, it.to]))
+  expect_points(strokes_of(tab, "{svg} .folds"), paper.folds.flat_map(it => [it.from, it.to]))
+  expect tab.attribute(css("{svg} .cuts"), "stroke-dasharray") is none
+  expect tab.attribute(css("{svg} .folds"), "stroke-dasharray") == "1.4 1.1"
+  expect_marks(tab, "{svg} .tab-numbers text", paper.tab_marks)
+  expect_marks(tab, "{svg} .edge-numbers text", paper.edge_marks)
+}
+
+test "the preview has every face, tab, line and number of the net, each in its place" {
+  set_time_limit(120s)
+  (name, size) = each(("Fluorite", 80), ("Quartz", 160), ("Gypsum", 35))
+  (tab, pattern) = open_mineral(name, size)
+  for i, paper in pattern.sheets {
+    if i > 0 { tab.click("Next sheet") }
+    expect_drawn(tab, ".preview .sheet-of-paper", paper)
+  }
+}
+
+// Where the browser has put something, in millimeters.
+data Place { low: V2, high: V2 }
+
+fn Place.middle(self) -> V2 { @low.mix(@high, 0.5) }
+
+fn Place.size(self) -> V2 { @high - @low }
+
+// Measures from the corner of the sheet's room, which is 2 mm in. An inch is 96 pixels.
+fn places(tab: BrowserTab, svg: Str, selector: Str) -> List<Place> {
+  page = tab.bounding_box(css(svg))
+  tab.bounding_boxes(css("{svg} {selector}")).map(box => {
+    low = vec2(box.x - page.x, box.y - page.y) * (25.4 / 96.0) - vec2(2.0, 2.0)
+    Place { low, high: low + vec2(box.width, box.height) * (25.4 / 96.0) }
+  })
+}
+
+fn expect_covers(place: Place, points: [V2]) {
+  var low = points[0], high = points[0]
+  for point in points { (low, high) = (low.min(point), high.max(point)) }
+  expect (place.low - low).length() < 0.05 and (place.high - high).length() < 0.05
+}
+
+fn expect_laid_out(tab: BrowserTab, svg: Str, paper: Sheet) {
+  faces = places(tab, svg, ".panels polygon")
+  for i, panel in paper.panels { expect_covers(faces[i], panel.points) }
+  tabs = places(tab, svg, ".glue-tab")
+  for i, points in paper.tabs { expect_covers(tabs[i], points) }
+  expect_covers(places(tab, svg, ".cuts")[0], paper.cuts.flat_map(it => [it.from, it.to]))
+  expect_covers(places(tab, svg, ".folds")[0], paper.folds.flat_map(it => [it.from, it.to]))
+
+  // A line of type is a little taller than its size, by how much depending on the font.
+  numbers = places(tab, svg, ":is(.tab-numbers, .edge-numbers) text")
+  for i, mark in paper.tab_marks + paper.edge_marks {
+    expect (numbers[i].middle() - mark.at).length() < 0.2 * mark.size
+    expect mark.size <= numbers[i].size().max_abs_component() < 2.5 * mark.size
+  }
+
+  expect places(tab, svg, ".ruler")[0].size().x.is_near(50.0, 0.05)
+  legend = places(tab, svg, ".legend")[0]
+  expect legend.low.y > 236.0 and legend.high.y < 248.0 and legend.high.x < 188.0
+}
+
+test "on paper, every sheet is there, with a millimeter of the net to a millimeter" {
+  set_time_limit(120s)
+  (tab, pattern) = open_mineral("Amazonite", 130)
+  tab.set_printing(true)
+  expect pattern.sheets.size > 1 and tab.count(css(".printout svg")) == pattern.sheets.size
+  for i, paper in pattern.sheets {
+    svg = ".printout svg:nth-child({i + 1})"
+    expect_laid_out(tab, svg, paper)
+    expect_drawn(tab, svg, paper)
+    expect tab.texts(css("{svg} .title"))
+      == ["Amazonite, 130 mm · sheet {i + 1} of {pattern.sheets.size}"]
+  }
+}
