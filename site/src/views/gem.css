@@ -4,7 +4,7 @@ polygon.dimmed { fill: #39353f }
 path, circle { fill: none; stroke: white; stroke-linecap: round }
 .sheen { fill: url(#sheen); stroke: none }
 .seen-edges { stroke-width: 0.55; stroke-opacity: 0.85 }
-.hidden-edges { stroke-width: 0.4; stroke-opacity: 0.5; stroke-dasharray: 1.4 1.8 }
+.hidden-edges { stroke-width: 0.4; stroke-opacity: 0.5 }
 
 .leaves polygon { fill-opacity: 0.85 }
 .leaves .sheen { stroke: #fffd; stroke-width: 0.45; stroke-linejoin: round }

@@ -12,7 +12,7 @@ pub view Gem(drawn: Picture, color: Tint, picked: Int? = none) {
     for i, pane in drawn.panes key i {
       if pane.is_front { <path class="sheen" d="M{paths.points(pane.points)}Z"/> }
     }
-    <path class="hidden-edges" d={paths.strokes(drawn.hidden_edges)}/>
+    <path class="hidden-edges" stroke-dasharray="1.4 1.8" d={paths.strokes(drawn.hidden_edges)}/>
     <path class="seen-edges" d={paths.strokes(drawn.seen_edges)}/>
   </g>
 }

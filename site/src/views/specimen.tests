@@ -1,4 +1,7 @@
 import test_tabs { BrowserTab, css, open_blank_tab, open_tab, wait }
+import ../crystal/specimens
+import ../drawing/camera { Camera }
+import ./reading { expect_points, points_of, strokes_of }
 
 with test_tabs
 
@@ -26,6 +29,27 @@ test "a cube has three hidden edges, and labels the three faces that show" {
   // From below, the top gives way to the bottom, whose index has a bar.
   for _ in 0..4 { tab.press_in(css(".specimen"), "up") }
   expect tab.count(css(".specimen .barred")) == 1
+}
+
+test "as a mineral is turned, its faces are drawn in place, with dashes for its hidden edges" {
+  set_time_limit(120s)
+  specimen = specimens.all[each(3, 4, 13)]
+  model = specimen.recipe.cut() else panic("a specimen is closed")
+  tab = open_still_cube()
+  tab.click(specimen.name)
+  for (keys, turn, tilt) in [(["right", "right"], -2.0, 16.0), (["up", "up"], -2.0, -4.0)] {
+    for key in keys { tab.press_in(css(".specimen"), key) }
+    drawn = Picture(model, Camera { turn, tilt })
+    for (kind, lines) in [("hidden", drawn.hidden_edges), ("seen", drawn.seen_edges)] {
+      path = ".specimen .{kind}-edges"
+      expect_points(strokes_of(tab, path), lines.flat_map(it => [it.from, it.to]))
+      expect (tab.attribute(css(path), "stroke-dasharray") == "1.4 1.8") == (kind == "hidden")
+    }
+
+    for i, pane in drawn.panes {
+      expect_points(points_of(tab, ".specimen polygon:nth-child({i + 1})", "points"), pane.points)
+    }
+  }
 }
 
 test "it spins until it's dragged, and then stays where it's let go" {
