@@ -81,18 +81,64 @@ pub table Symmetry | system: System | symbol: Str | label: Str                 |
   c1               | :triclinic     | "1"         | "Pedial"                   | []
 }
 
-// Returns the face, and every other that the symmetry makes of it.
+spec fn Move.takes(self, face: Miller, to: Miller) -> Bool {
+  @apply(face) returns _ and @apply(face) == to
+}
+
+// None of the symmetry's moves leads out of these faces.
+pub spec fn Symmetry.keeps(self, faces: [Miller]) -> Bool {
+  every face in faces {
+    every move in @moves { move.apply(face) returns _ and faces.has(move.apply(face)) }
+  }
+}
+
+// Each face after the first is what one of the symmetry's moves makes of an earlier one.
+pub spec fn Symmetry.leads_to(self, faces: [Miller]) -> Bool {
+  every later in 1..faces.size {
+    any earlier in 0..later {
+      any move in @moves { move.takes(faces[earlier], faces[later]) }
+    }
+  }
+}
+
+// What a face's spacing depends on, whichever of the system's axes the crystal has.
+spec fn measures(system: System, face: Miller) -> [Int] {
+  Miller { h, k, l } = face
+  match system {
+    :cubic => [h * h + k * k + l * l]
+    :tetragonal => [h * h + k * k, l * l]
+    :hexagonal | :trigonal => [h * h + h * k + k * k, l * l]
+    :orthorhombic => [h * h, k * k, l * l]
+    :monoclinic => [h * h, k * k, l * l, h * l]
+    :triclinic => [h * h, k * k, l * l, h * l, h * k, k * l]
+  }
+}
+
+// Returns the face, and every other that the symmetry makes of it, once each.
 pub fn Symmetry.related(self, face: Miller) -> List<Miller> {
   claim result.has(face)
   claim every found in result {
     every move in @moves { result.has(move.apply(found)) }
   }
 
+  claim result[0] == face and @leads_to(result) and @keeps(result)
+  claim every later in 0..result.size {
+    every earlier in 0..later { result[earlier] != result[later] }
+  }
+
+  // At the same number of layers, related faces are equally far from the center.
+  claim every found in result { measures(@system, found) == measures(@system, face) }
+
   var faces: List<Miller> = [face]
   var done = 0
   while done < faces.size {
+    invariant every found in faces { measures(@system, found) == measures(@system, face) }
+
     for move in @moves {
+      invariant every found in faces { measures(@system, found) == measures(@system, face) }
+
       image = move.apply(faces[done])
+      proof keeps_measures(self, move, faces[done], image)
       if not faces.has(image) { faces.push(image) }
     }
 
@@ -100,4 +146,51 @@ pub fn Symmetry.related(self, face: Miller) -> List<Miller> {
   }
 
   faces
+}
+
+proof fn keeps_measures(group: Symmetry, move: Move, face: Miller, image: Miller) {
+  require group.moves.has(move) and image == move.apply(face)
+  claim measures(group.system, image) == measures(group.system, face) by { cases move }
+}
+
+// Repeating a move comes back to where it started, so none leads into such faces either.
+proof fn none_leads_in(group: Symmetry, kept: [Miller], move: Move, face: Miller, image: Miller) {
+  require group.keeps(kept)
+    and group.moves.has(move)
+    and move.takes(face, image)
+    and kept.has(image)
+  claim kept.has(face)
+
+  prove move.apply(image) returns _
+
+  second = move.apply(image)
+  prove kept.has(second) and move.apply(second) returns _
+  third = move.apply(second)
+  prove kept.has(third) and move.apply(third) returns _
+  fourth = move.apply(third)
+  prove kept.has(fourth)
+  prove third == face or fourth == face by { cases move }
+}
+
+// Faces that the symmetry keeps include either all of a family or none of it.
+pub proof fn all_or_none(group: Symmetry, family: [Miller], kept: [Miller], at: Int) {
+  require group.leads_to(family) and group.keeps(kept) and 0 <= at < family.size
+  claim kept.has(family[at]) == kept.has(family[0])
+  decreases at
+
+  prove every earlier in 0..at { kept.has(family[earlier]) == kept.has(family[0]) } by {
+    all_or_none(group, family, kept, earlier)
+  }
+
+  prove every earlier in 0..at {
+    every move in group.moves {
+      if move.takes(family[earlier], family[at]) {
+        kept.has(family[at]) == kept.has(family[earlier])
+      }
+    }
+  } by {
+    if kept.has(family[at]) {
+      none_leads_in(group, kept, move, family[earlier], family[at])
+    }
+  }
 }

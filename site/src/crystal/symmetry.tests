@@ -22,3 +22,18 @@ test "any face of a family gives the same family" (symmetry: Symmetry, h: i8, k:
   family = symmetry.related(Miller(h, k, l))
   for face in family { expect Set.of(symmetry.related(face)) == Set.of(family) }
 }
+
+// These classes could each be set on their axes in another way, and still have as many faces.
+test "the mirrors and twofold axes lie where each symbol says" {
+  (symbol, face, count) = each(
+    ("-42m", Miller(1, 1, 1), 4),
+    ("-6m2", Miller(1, 0, 0), 3),
+    ("-3m", Miller(1, 0, 1), 6),
+    ("32", Miller(1, 1, 0), 3),
+    ("3m", Miller(1, 0, 0), 3),
+    ("mm2", Miller(0, 0, 1), 1),
+    ("2", Miller(0, 1, 0), 1),
+    ("m", Miller(1, 0, 1), 1),
+  )
+  expect Symmetry.all.first_where(it => it.symbol == symbol)?.related(face).size == count
+}
