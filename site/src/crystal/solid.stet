@@ -15,7 +15,35 @@ pub fn Edge.across(self, face: Int) -> Int {
   if face == @left { @right } else { @left }
 }
 
-fn Edge.has_two_faces(self, count: Int) -> Bool { 0 <= @left < @right < count }
+pub fn Edge.borders(self, face: Int) -> Bool { face == @left or face == @right }
+
+// Whether each edge is one side of each of its two faces, and the faces have no other sides.
+fn is_joined_up(edges: [Edge], faces: [Face]) -> Bool {
+  claim result == is_closed_surface(edges, faces)
+
+  for index, edge in edges {
+    if not (0 <= edge.left < edge.right < faces.size) { return false }
+    if faces[edge.left].edges.count(it => it == index) != 1 { return false }
+    if faces[edge.right].edges.count(it => it == index) != 1 { return false }
+  }
+
+  for index, face in faces {
+    if not face.edges.all(it => 0 <= it < edges.size and edges[it].borders(index)) { return false }
+  }
+
+  true
+}
+
+pub spec fn is_closed_surface(edges: [Edge], faces: [Face]) -> Bool {
+  (every index, edge in edges {
+    0 <= edge.left < edge.right < faces.size
+      and faces[edge.left].edges.count(it => it == index) == 1
+      and faces[edge.right].edges.count(it => it == index) == 1
+  })
+    and (every index, face in faces {
+      every side in face.edges { 0 <= side < edges.size and edges[side].borders(index) }
+    })
+}
 
 pub type Solid {
   pub readonly corners: List<V3>,
@@ -24,6 +52,7 @@ pub type Solid {
 }
   claim @corners.size - @edges.size + @faces.size == 2
   claim every edge in @edges { 0 <= edge.left < edge.right < @faces.size }
+  claim is_closed_surface(@edges, @faces)
 
 // Cuts the solid from the families' planes, in units of a cell. Returns none if they leave it open
 // on some side, as a prism with no ends does.
@@ -109,6 +138,6 @@ fn Mesh.finish(take self, axes: Lattice) -> Solid {
 
   // Exact outlines always join up, so only a bug could fail either of these.
   if corners.size - edges.size + @faces.size != 2 { panic("the solid breaks Euler's rule") }
-  if not edges.all(edge => edge.has_two_faces(@faces.size)) { panic("the solid has a loose edge") }
+  if not is_joined_up(edges, @faces) { panic("the solid has a loose edge") }
   Solid { corners, edges, faces: @faces }
 }

@@ -90,3 +90,16 @@ test "related faces show together, all with the same area" (group: Symmetry, see
     }
   }
 }
+
+test "the check on every cut notices an edge that has three faces, or just one" {
+  cube = cut_cube(180)
+  expect is_joined_up(cube.edges, cube.faces)
+  var faces = copy cube.faces
+  if each(true, false) {
+    faces[0].edges.push(cube.edges.find_where(it => not it.borders(0)) else panic("eight don't"))
+  } else {
+    _ = faces[0].edges.pop()
+  }
+
+  expect not is_joined_up(cube.edges, faces)
+}
