@@ -12,10 +12,25 @@ pub spec fn joints(pieces: [Piece], edge: Int) -> Int {
   pieces.sum(it => it.parts.count(part => part.joins(edge)))
 }
 
+// A part is of one of the solid's faces, and is hinged or has its tab along one of that face's
+// edges.
+pub spec fn belongs(part: Part, model: Solid) -> Bool {
+  match part.role {
+    :root => 0 <= part.face < model.faces.size
+    :hinged(edge) | :tab(edge) =>
+      0 <= edge < model.edges.size and model.edges[edge].borders(part.face)
+  }
+}
+
+pub spec fn all_belong(parts: [Part], model: Solid) -> Bool {
+  every part in parts { belongs(part, model) }
+}
+
 // Every face is there once, and every edge is either one fold or else cut, with exactly one tab.
 pub spec fn is_complete(pieces: [Piece], model: Solid) -> Bool {
   (every face in 0..model.faces.size { copies(pieces, face) == 1 })
     and (every edge in 0..model.edges.size { joints(pieces, edge) == 1 })
+    and (every piece in pieces { all_belong(piece.parts, model) })
 }
 
 pub spec fn one_if(condition: Bool) -> Int {

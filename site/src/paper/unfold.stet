@@ -4,7 +4,7 @@ import ../crystal/solid { Edge, Solid }
 import ./piece { Part, Piece }
 import ./stencil { Stencils }
 import ./tab { Tabs }
-import ./tally { accounts_for, copies, is_closed, is_complete, joints, one_if }
+import ./tally { accounts_for, all_belong, belongs, copies, is_closed, is_complete, joints, one_if }
 
 // Which edge to hinge next. Long hinges leave less to glue, and near ones keep a piece compact.
 pub type Order = longest | nearest
@@ -24,6 +24,8 @@ pub fn unfold(model: Solid, stencils: Stencils, first: Int, order: Order) -> Lis
       joints(pieces, edge) == one_if(is_closed(model.edges[edge], stencils.tabs[edge], is_laid))
     }
 
+    invariant every piece in pieces { all_belong(piece.parts, model) }
+
     pieces.push(grow(model, stencils, edit is_laid, root, order))
   }
 
@@ -40,6 +42,7 @@ fn grow(
   proved require is_laid.size == model.faces.size and 0 <= root < is_laid.size and not is_laid[root]
   proved require stencils.tabs.size == model.edges.size
   claim accounts_for(result.parts, model, stencils.tabs, old is_laid, is_laid)
+  claim all_belong(result.parts, model)
 
   var grown = Piece()
   start = Part { face: root, role: :root, shape: stencils.shape(root) }
@@ -50,6 +53,7 @@ fn grow(
   while offers.find_min_by(offer => offer.rank) is some(best) {
     // The piece has just what has been laid since it was started.
     invariant accounts_for(grown.parts, model, stencils.tabs, old is_laid, is_laid)
+    invariant all_belong(grown.parts, model)
 
     Offer { parent, edge, .. } = offers.remove(best)
     Edge { left, right, .. } = model.edges[edge]
@@ -127,6 +131,8 @@ fn hinge(
 ) -> Bool {
   proved require is_laid.size == model.faces.size and stencils.tabs.size == model.edges.size
   proved require 0 <= edge < model.edges.size and part.role == :hinged(edge)
+  proved require all_belong(grown.parts, model) and belongs(part, model)
+  claim all_belong(grown.parts, model)
   claim every face in 0..model.faces.size {
     grown.parts.count(it => it.shows(face))
       == (old grown.parts).count(it => it.shows(face)) + one_if(result and face == part.face)
@@ -154,6 +160,8 @@ fn hinge(
 fn lay(edit grown: Piece, model: Solid, stencils: Stencils, is_laid: [Bool], part: Part) -> Bool {
   proved require is_laid.size == model.faces.size and not part.is_tab()
   proved require stencils.tabs.size == model.edges.size
+  proved require all_belong(grown.parts, model) and belongs(part, model)
+  claim all_belong(grown.parts, model)
   claim if not result { identical(grown.parts, old grown.parts) }
   claim if result {
     is_extended(grown.parts, old grown.parts, model, stencils.tabs, is_laid, part, model.edges.size)
@@ -165,6 +173,7 @@ fn lay(edit grown: Piece, model: Solid, stencils: Stencils, is_laid: [Bool], par
     // The earlier parts are untouched, so truncating brings back the piece as it was.
     invariant grown.parts.size > size and identical(grown.parts[..size], old grown.parts[..])
     invariant is_extended(grown.parts, old grown.parts, model, stencils.tabs, is_laid, part, index)
+    invariant all_belong(grown.parts, model)
 
     needs_tab = closes(part.face, edge, stencils.tabs[index], is_laid) and not part.joins(index)
     if needs_tab and not add_tab(edit grown, model, stencils, part, index) {
@@ -178,10 +187,12 @@ fn lay(edit grown: Piece, model: Solid, stencils: Stencils, is_laid: [Bool], par
 
 // Adds the roomiest tab that fits, on this face or else on its mate, if that's in the same piece.
 fn add_tab(edit grown: Piece, model: Solid, stencils: Stencils, part: Part, edge: Int) -> Bool {
+  proved require 0 <= edge < model.edges.size and model.edges[edge].borders(part.face)
   claim if not result { identical(grown.parts, old grown.parts) }
   claim if result {
     grown.parts.last() is some(added)
       and added.role == :tab(edge)
+      and belongs(added, model)
       and identical(grown.parts, old grown.parts + [added])
   }
 
