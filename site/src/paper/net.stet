@@ -1,10 +1,11 @@
 // The finished net: the best of several unfoldings, with its tabs numbered, laid out on sheets.
 import ../crystal/solid { Solid }
-import ./lettering
+import ./audit { has_everything, hinges_for, is_numbered }
+import ./layout { draw_sheets }
 import ./packing { Spot }
-import ./piece { Part, Piece }
+import ./piece { Piece }
+import ./seam { number_seams }
 import ./sheet { Sheet }
-import ./span { Frame }
 import ./stencil { ModelSize, Stencils }
 import ./tally { is_complete }
 import ./unfold { Order, unfold }
@@ -15,24 +16,25 @@ const effort = 700
 // An edge that's shorter than this, in millimeters, is hard to fold or glue.
 pub const fiddly_edge = 3.0
 
-// `scale` is how many millimeters one of the solid's units takes.
-pub data Net { sheets: List<Sheet>, scale: F64, pieces: Int, tabs: Int, shortest_edge: F64 }
-
-// A cut edge: its number, and the face that carries its tab.
-data Seam { number: Int, holder: Int }
+// `scale` is how many millimeters one of the solid's units takes. Only `Net.new` makes one, and
+// other files can't change it, so its claims cover whatever the page prints.
+pub type Net {
+  pub readonly sheets: List<Sheet>,
+  pub readonly scale: F64,
+  pub readonly pieces: Int,
+  pub readonly tabs: Int,
+  pub readonly shortest_edge: F64,
+}
 
 // A draft is just as foldable, but takes the first unfolding without looking for a handier one.
 pub fn Net.new(model: Solid, size: ModelSize, is_draft: Bool = false) -> Net {
+  claim has_everything(result.sheets, model)
+  claim is_numbered(result.sheets, model, result.tabs)
+
   tries = if is_draft { 1 } else { (effort / model.faces.size).clamp(1, 20) }
   pieces = best_pieces(model, size, tries)
-  seams = number_seams(pieces)
-  var sheets = List<Sheet>()
-  for i, spot in spots_for(pieces) {
-    if spot.sheet == sheets.size { sheets.push(Sheet {}) }
-    frame = pieces[i].frame().moved(spot.x, spot.y)
-    for part in pieces[i].parts { draw(edit sheets[spot.sheet], part, frame, model, seams) }
-  }
-
+  seams = number_seams(pieces, model)
+  sheets = draw_sheets(pieces, spots_for(pieces), model, seams)
   scale = F64(size) / model.diameter()
   shortest_edge = model.shortest_edge() * scale
   Net { sheets, scale, pieces: pieces.size, tabs: seams.size, shortest_edge }
@@ -46,6 +48,21 @@ pub fn Net.needs_warning(self) -> Bool {
   claim result == (@shortest_edge < 3.0 or any paper in @sheets { not sheet.is_workable(paper) })
 
   @shortest_edge < fiddly_edge or @short_tabs() > 0
+}
+
+// With no warning, any edge that isn't a fold has a deep tab and two readable numbers.
+pub proof fn can_be_glued(model: Solid, size: ModelSize, is_draft: Bool) {
+  claim if Net(model, size, is_draft: is_draft) returns made {
+    if made.needs_warning() returns false {
+      every edge in 0..model.edges.size {
+        hinges_for(made.sheets, edge) == 1 or audit.has_good_tab(made.sheets, edge)
+      }
+    }
+  }
+
+  if Net(model, size, is_draft: is_draft) returns made {
+    if made.needs_warning() returns false { audit.has_good_tabs(made.sheets, model) }
+  }
 }
 
 // Returns the pieces of the handiest unfolding that it finds, with the tallest first.
@@ -80,34 +97,3 @@ fn trouble(pieces: [Piece]) -> (Int, Int, Int) {
 }
 
 fn spots_for(pieces: [Piece]) -> List<Spot> { packing.pack(pieces.map(it => it.frame().footprint)) }
-
-fn number_seams(pieces: [Piece]) -> Map<Int, Seam> {
-  var seams = Map<Int, Seam>()
-  for part in pieces.flat_map(it => it.parts) {
-    if part.role is :tab(edge) {
-      seams[edge] = Seam { number: seams.size + 1, holder: part.face }
-    }
-  }
-
-  seams
-}
-
-fn draw(edit paper: Sheet, part: Part, frame: Frame, model: Solid, seams: Map<Int, Seam>) {
-  if part.role is :tab(edge) {
-    paper.add_tab(seams[edge].number, part.shape, frame)
-    return
-  }
-
-  paper.add_panel(model.faces[part.face].facet, part, frame)
-  edges = model.faces[part.face].edges
-  numbers = edges.map(edge => {
-    if seams.get(edge) is some(seam) and seam.holder != part.face { seam.number } else { none }
-  })
-
-  settings = lettering.on_face(part.shape, numbers.map(it => it.map(lettering.width) else 0.0))
-  for side, edge in edges {
-    line = sheet.line(part.shape, side, frame)
-    if part.role == :hinged(edge) { paper.folds.push(line) }
-    if numbers[side] is some(number) { paper.add_cut_edge(number, settings[side], line, frame) }
-  }
-}

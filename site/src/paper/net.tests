@@ -81,11 +81,13 @@ fn expect_numbers_paired(model: Solid, size: ModelSize) {
         model,
         (from, to) => (from - end).length() + (to - start).length() < 1e-6,
       )
+      expect sides == [(mark.rim.face, mark.rim.edge)]
       on_tabs.get_or_insert(mark.number, []).extend(sides)
     }
 
     for mark in paper.edge_marks {
       sides = sides_where(paper, model, (from, to) => is_marked(from, to, mark))
+      expect sides == [(mark.rim.face, mark.rim.edge)]
       on_faces.get_or_insert(mark.number, []).extend(sides)
     }
   }

@@ -11,8 +11,11 @@ pub data Panel { face: Int, facet: Facet, hinge: Int?, points: List<V2>, center:
 
 pub data Line { from: V2, to: V2 }
 
+// One face's side of an edge of the solid.
+pub data Rim { face: Int, edge: Int }
+
 // A tab's number, written along its edge.
-pub data Mark { number: Int, at: V2, degrees: F64, size: F64 }
+pub data Mark { number: Int, rim: Rim, at: V2, degrees: F64, size: F64 }
 
 pub fn Mark.label(self) -> Text { lettering.label(@number) }
 
@@ -28,9 +31,9 @@ pub data Sheet {
 }
 
 // A sheet is printed to a hundredth of a millimeter, so that's how it's measured.
-fn printed(millimeters: F64) -> F64 { millimeters.round_to(2) }
+pub fn printed(millimeters: F64) -> F64 { millimeters.round_to(2) }
 
-fn printed_depth(points: [V2]) -> F64 { tab.depth(points.map(it => it.map(printed))) }
+pub fn printed_depth(points: [V2]) -> F64 { tab.depth(points.map(it => it.map(printed))) }
 
 // Each tab is deep enough to glue, and each number is large enough to read.
 pub spec fn is_workable(paper: Sheet) -> Bool {
@@ -70,22 +73,29 @@ pub fn Sheet.add_panel(edit self, facet: Facet, part: Part, frame: Frame) {
   })
 }
 
-pub fn Sheet.add_tab(edit self, number: Int, shape: Polygon, frame: Frame) {
+pub fn Sheet.add_tab(edit self, number: Int, rim: Rim, shape: Polygon, frame: Frame) {
   @tabs.push(shape.points.map(point => frame.locate(point)))
   fold = line(shape, 0, frame)
   @folds.push(fold)
   for side in 1..shape.points.size { @cuts.push(line(shape, side, frame)) }
-  @tab_marks.push(Mark(number, lettering.on_tab(shape, lettering.width(number)), fold, frame))
+  @tab_marks.push(Mark(number, rim, lettering.on_tab(shape, lettering.width(number)), fold, frame))
 }
 
 // Cuts the side of a face that a tab is to be glued under, and writes the tab's number by it.
-pub fn Sheet.add_cut_edge(edit self, number: Int, setting: Setting, side: Line, frame: Frame) {
+pub fn Sheet.add_cut_edge(
+  edit self,
+  number: Int,
+  rim: Rim,
+  setting: Setting,
+  side: Line,
+  frame: Frame,
+) {
   @cuts.push(side)
-  @edge_marks.push(Mark(number, setting, side, frame))
+  @edge_marks.push(Mark(number, rim, setting, side, frame))
 }
 
-fn Mark.new(number: Int, setting: Setting, along: Line, frame: Frame) -> Mark {
-  Mark { number, at: frame.locate(setting.at), degrees: along.slope(), size: setting.size }
+fn Mark.new(number: Int, rim: Rim, setting: Setting, along: Line, frame: Frame) -> Mark {
+  Mark { number, rim, at: frame.locate(setting.at), degrees: along.slope(), size: setting.size }
 }
 
 // The line's angle in degrees, from -90 to 90, so that text along it is never upside down.
