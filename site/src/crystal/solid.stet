@@ -61,6 +61,12 @@ pub fn cut(symmetry: Symmetry, axes: Lattice, families: [Family]) -> Solid? {
     family.is_symmetric(solid.faces.map(it => it.facet), symmetry)
   }
 
+  spec shown = family.showing(symmetry, families)
+  claim if result is some(solid) { solid.faces.map(it => it.facet) == shown }
+  claim if result is none {
+    shown.is_empty() or outline.runs_on(shown.map(it => it.plane))
+  }
+
   facets = family.showing(symmetry, families)
   planes = facets.map(facet => facet.plane)
   if planes.is_empty() { return none }
