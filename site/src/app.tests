@@ -35,6 +35,13 @@ test "one slider turns a cube into an octahedron" {
   expect tab.texts(css(".euler")) == ["6 corners − 12 edges + 8 faces = 2"]
 }
 
+// The other tests of cutting run as native code. A fourth index of 17 makes the largest products.
+test "the steepest faces at their farthest are cut exactly in the browser too" {
+  tab = open_tab("/?crystal=d6h.beryl.green.9_8_1_2434")
+  expect tab.texts(css(".distance")) == ["at 2.50"]
+  expect tab.texts(css(".euler")) == ["14 corners − 36 edges + 24 faces = 2"]
+}
+
 test "a slider's dashes start where its family grows out" {
   tab = open_tab("/")
 

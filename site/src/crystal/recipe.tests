@@ -1,3 +1,7 @@
+import random
+import ./code
+import ./specimens
+
 fn cut_cube() -> Recipe {
   var made = Recipe(:oh, :violet)
   made.add(Miller(1, 0, 0), 1.0)
@@ -33,4 +37,45 @@ test "a new symmetry keeps each family's distance" (symmetry: Symmetry) {
   made.set_symmetry(symmetry)
   distances = made.families.map(it => made.distance(it.facing, it.layers))
   expect distances[0].is_near(1.0, 0.02) and distances[1].is_near(1.155, 0.02)
+}
+
+// A solid that broke Euler's rule would panic in these two.
+test "every mineral stays closed, with any one slider at any of its stops" {
+  set_time_limit(120s)
+  specimen = specimens.all[each(0..specimens.all.size)]
+  for position, it in specimen.recipe.families {
+    var made = copy specimen.recipe
+    (least, most) = made.range(it.facing)
+    for layers in least..=most {
+      made.set_layers(position, layers)
+      expect made.families[position].layers == layers and made.cut() is not none
+    }
+  }
+}
+
+type Change = add | slide | remove | set_symmetry | set_axes
+
+test "whatever the controls make of a crystal can be cut, and its link reads back" (seed: u32) {
+  var rng = random.new(seed)
+  var made = copy specimens.all[rng.below(specimens.all.size)].recipe
+  reach = [1, 2, 9][rng.below(3)]
+  for _ in 0..12 {
+    position = rng.below(max(made.families.size, 1))
+    distance = [nearest, 1.0, 0.9 + 0.2 * rng.float(), farthest][rng.below(4)]
+    match Change.all[rng.below(Change.all.size)] {
+      :slide if position < made.families.size =>
+        made.set_layers(position, made.layers_at(made.families[position].facing, distance))
+      :remove if position < made.families.size => made.remove(position)
+      :set_symmetry => made.set_symmetry(Symmetry.all[rng.below(Symmetry.all.size)])
+      :set_axes => made.set_axes(Lattice.all[rng.below(Lattice.all.size)])
+      else => for _ in 0..3 {
+        indices = List.filled_by(3, _ => rng.below(2 * reach + 1) - reach)
+        made.add(Miller(indices[0], indices[1], indices[2]), distance) catch _ { continue }
+      }
+    }
+
+    expect code.parse(code.write(made)) == made
+    model = made.cut() else continue
+    expect model.corners.size - model.edges.size + model.faces.size == 2
+  }
 }

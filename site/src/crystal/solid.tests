@@ -1,3 +1,4 @@
+import random
 import extra/space { Mat3 }
 import ./miller { Miller }
 import ./samples { Sample, cut_cube, sample }
@@ -102,4 +103,72 @@ test "the check on every cut notices an edge that has three faces, or just one" 
   }
 
   expect not is_joined_up(cube.edges, faces)
+}
+
+// Counts the corners, edges and faces from the planes alone. Two corners have an edge between them
+// if they're both on two planes, and a plane is a face if it has three corners.
+fn model_counts(planes: [(V3, F64)]) -> (Int, Int, Int) {
+  corners = model_corners(planes)
+  on_planes = corners.map(corner => planes.map(it => it.0.dot(corner).is_near(it.1, 1e-8)))
+  var edges = 0, faces = 0
+  for i, a in on_planes {
+    edges += on_planes[..i].count(
+      b => List.filled_by(a.size, k => a[k] and b[k]).count(it => it) >= 2
+    )
+  }
+
+  for k in 0..planes.size {
+    if on_planes.count(it => it[k]) >= 3 { faces += 1 }
+  }
+
+  (corners.size, edges, faces)
+}
+
+// The families that have a face with no index but -1, 0 and 1.
+fn simple_facings(group: Symmetry) -> List<Miller> {
+  var found = List<Miller>()
+  for i in 0..27 {
+    facing = Miller(i % 3 - 1, i / 3 % 3 - 1, i / 9 - 1).reduced() else continue
+    if not group.related(facing).any(it => found.has(it)) { found.push(facing) }
+  }
+
+  found
+}
+
+// Each digit of `choice`, in base 4, gives one of the simple families its layers, or leaves it out.
+// So few layers make many planes meet exactly, which is where corners could fail to join up.
+fn expect_counts_agree(group: Symmetry, choice: Int) {
+  var families = List<Family>()
+  for i, facing in simple_facings(group) {
+    layers = family.Layers.of((choice >> (2 * i)) & 3) else continue
+    families.push(Family { facing, layers })
+  }
+
+  axes = Lattice.all.first_where(it => it.system == group.system) else panic("a system has axes")
+  given = Sample { symmetry: group, axes, families }
+  planes = planes_of(given)
+  expect given.cut().map(counts) == if model_is_open(planes) { none } else { model_counts(planes) }
+}
+
+test "every simple crystal of a high symmetry has the counts that a slow search finds" {
+  set_time_limit(120s)
+  for group in Symmetry.all.filter(it => simple_facings(it).size <= 5) {
+    for choice in 0..(1 << (2 * simple_facings(group).size)) { expect_counts_agree(group, choice) }
+  }
+}
+
+test "so does a simple crystal of any symmetry" (group: Symmetry, seed: u32) {
+  var rng = random.new(seed)
+  expect_counts_agree(group, rng.below(1 << 52))
+}
+
+test "the edges and corners of a face go around it in order" (group: Symmetry, seed: u32) {
+  made = sample(group, seed, 8).cut() else return
+  for index, face in made.faces {
+    expect face.corners.size >= 3 and face.edges.size == face.corners.size
+    for side, from in face.corners {
+      (to, edge) = (face.corners[(side + 1) % face.corners.size], made.edges[face.edges[side]])
+      expect (edge.from, edge.to) == if edge.left == index { (from, to) } else { (to, from) }
+    }
+  }
 }
