@@ -25,6 +25,15 @@ pub type Recipe {
   // Axes from another system would stretch related faces into different shapes.
   claim @axes.system == @symmetry.system
   claim @families.size <= most_families
+  // The cut relies on this. One plane under two names would make a face twice, and break its check.
+  claim every it in @families { is_allowed(it.facing) }
+
+spec fn is_allowed(facing: Miller) -> Bool {
+  facing.is_in_lowest_terms()
+    and facing.h.abs() <= 9
+    and facing.k.abs() <= 9
+    and facing.l.abs() <= 9
+}
 
 table usual_axes(system: System) -> Lattice {
   :cubic        => :cube
@@ -48,14 +57,14 @@ pub fn Recipe.checked(
   families: [Family],
 ) -> Recipe? {
   if axes.system != symmetry.system or families.size > most_families { return none }
-  made = Recipe { symmetry, axes, families, tint }
+  bare = Recipe { symmetry, axes, families: [], tint }
   for it in families {
     if is_steep(it.facing) or it.facing.reduced() != it.facing { return none }
-    (least, most) = made.range(it.facing)
+    (least, most) = bare.range(it.facing)
     if it.layers < least or it.layers > most { return none }
   }
 
-  made
+  Recipe { ..bare, families }
 }
 
 fn is_steep(facing: Miller) -> Bool {
