@@ -18,5 +18,6 @@ test "a code that the page couldn't have written is refused" {
   bad_family =
     each("1_0_0", "0_0_0_60", "2_0_0_60", "10_1_0_600", "1_0_0_0", "1_0_0_151", "1_0_x_60")
   expect parse("oh.cube.red.{bad_family}") is none
+  expect parse("oh.cube.red.1_1_1_140.{bad_family}") is none
   expect parse("oh.cube.red" + ".1_0_0_60".repeat(9)) is none
 }

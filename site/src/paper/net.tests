@@ -54,6 +54,7 @@ fn is_marked(from: V2, to: V2, mark: Mark) -> Bool {
   along = (from - to).normalize_or_zero()
   along.cross(mark.at - to).is_near(0.75 * mark.size, 1e-6)
     and 0.0 < along.dot(mark.at - to) < (from - to).length()
+    and -90.0 <= mark.degrees <= 90.0
     and along.cross(space.direction_from_degrees(mark.degrees)).abs() < 1e-6
 }
 

@@ -1,10 +1,11 @@
 // The tests in paper/ show that a Net is right. These show that it's what gets printed.
-import test_tabs { BrowserTab, css, open_tab }
+import test_tabs { BrowserTab, css, open_tab, wait }
 import vectors { vec2 }
 import ../crystal/code
+import ../crystal/miller { Miller }
 import ../crystal/specimens
 import ../paper/net { Net }
-import ../paper/polygon { V2 }
+import ../paper/polygon { Polygon, V2 }
 import ../paper/stencil { ModelSize }
 import ./reading { expect_points, number_in, points_of, strokes_of }
 
@@ -38,6 +39,9 @@ fn expect_marks(tab: BrowserTab, selector: Str, wanted: [Mark]) {
 }
 
 fn expect_drawn(tab: BrowserTab, svg: Str, paper: Sheet) {
+  // The faces and tabs are opaque, so they'd hide any line or number that came before them.
+  expect tab.count(css("{svg} > :is(path, .tab-numbers, .edge-numbers) ~ :is(.panels, .glue-tab)"))
+    == 0
   expect tab.attribute(css(svg), "viewBox") == "-2 -2 190 250"
   expect_polygons(tab, "{svg} .panels polygon", paper.panels.map(it => it.points))
   expect_polygons(tab, "{svg} .glue-tab", paper.tabs)
@@ -57,6 +61,40 @@ test "the preview has every face, tab, line and number of the net, each in its p
     if i > 0 { tab.click("Next sheet") }
     expect_drawn(tab, ".preview .sheet-of-paper", paper)
   }
+}
+
+test "each face has its own indices at its center, and its family's color" {
+  (tab, pattern) = open_mineral("Fluorite", 80)
+  labels = tab.texts(css(".preview .face-label"))
+  expect labels.size == 14
+  for i, panel in pattern.sheets[0].panels {
+    Miller { h, k, l } = panel.facet.plane.facing
+    label = ".preview .face-label:nth-of-type({i + 1})"
+    expect labels[i] == "({h.abs()}{k.abs()}{l.abs()})"
+    for place, index in [h, k, l] {
+      expect tab.count(css("{label} .barred:nth-child({place + 2})")) == Int(index < 0)
+    }
+
+    at = ["x", "y"].map(it => number_in(tab.attribute(css(label), it) else ""))
+    expect_points([vec2(at[0], at[1])], [Polygon(panel.points).center()])
+    fill = tab.attribute(css(".preview .panels polygon:nth-of-type({i + 1})"), "fill")
+    expect fill == if h * k * l == 0 { "hsl(272 62% 85%)" } else { "hsl(250 62% 85%)" }
+  }
+}
+
+test "Print stops a family that's playing, and has the full net and not the draft" {
+  set_time_limit(120s)
+  tab = open_tab("/")
+  tab.set_frame_rate(5)
+  tab.click("Garnet")
+  tab.click("Play trapezohedron 211")
+  wait(600ms)
+  tab.click("Print")
+  wait(1s)
+  crystal = code.parse(tab.address().cut('=').1 else "") else panic("the address has the crystal")
+  model = crystal.cut() else panic("a garnet is closed")
+  expect Net(model, 80).tabs != Net(model, 80, is_draft: true).tabs
+  expect_drawn(tab, ".preview .sheet-of-paper", Net(model, 80).sheets[0])
 }
 
 // Where the browser has put something, in millimeters.
