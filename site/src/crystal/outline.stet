@@ -119,14 +119,26 @@ fn Point.reduced(self) -> Point {
   Point { x: @x / divisor, y: @y / divisor, z: @z / divisor, w: @w / divisor }
 }
 
+// The page's indices go up to 9, and a threefold axis can add two of them together.
+spec fn is_real(plane: Plane) -> Bool {
+  Miller { h, k, l } = plane.facing
+  h.abs() <= 18 and k.abs() <= 18 and l.abs() <= 18 and 1 <= plane.layers <= 9999
+}
+
 // Solves for the point on all three planes, by Cramer's rule.
 fn meeting(a: Plane, b: Plane, c: Plane) -> Point {
   claim level(a, result) == 0 and level(b, result) == 0 and level(c, result) == 0
   claim result.w >= 0 and (result.w == 0) == (turn(a, b, c) == 0)
 
+  // No real corner is as much as `far` away.
+  claim if is_real(a) and is_real(b) and is_real(c) and result.w > 0 { is_near(result) }
+
   (bc, ca, ab) = (b.facing.cross(c.facing), c.facing.cross(a.facing), a.facing.cross(b.facing))
   determinant = a.facing.dot(bc)
   sign = if determinant < 0 { -1 } else { 1 }
+  proof is_small_term(a, b, c)
+  proof is_small_term(b, c, a)
+  proof is_small_term(c, a, b)
   Point {
     x: sign * (a.layers * bc.h + b.layers * ca.h + c.layers * ab.h),
     y: sign * (a.layers * bc.k + b.layers * ca.k + c.layers * ab.k),

@@ -73,6 +73,36 @@ spec fn is_kept(side: Side, sides: [Side], plane: Plane, knife: Plane) -> Bool {
     and (side.along == knife or any before in sides { before.along == side.along })
 }
 
+proof fn is_small_product(layers: Int, a: Int, b: Int, c: Int, d: Int) {
+  require 1 <= layers <= 9999
+    and a.abs() <= 18
+    and b.abs() <= 18
+    and c.abs() <= 18
+    and d.abs() <= 18
+  claim (layers * (a * b - c * d)).abs() <= 9999 * 648
+
+  prove -324 <= a * b <= 324 and -324 <= c * d <= 324
+
+  product_grows(layers, a * b - c * d, 9999, 648)
+  product_grows(layers, c * d - a * b, 9999, 648)
+}
+
+// Each coordinate of a corner is the sum of three of these.
+proof fn is_small_term(a: Plane, b: Plane, c: Plane) {
+  spec (p, q) = (b.facing, c.facing)
+  claim if is_real(a) and is_real(b) and is_real(c) {
+    (a.layers * (p.k * q.l - p.l * q.k)).abs() <= 9999 * 648
+      and (a.layers * (p.l * q.h - p.h * q.l)).abs() <= 9999 * 648
+      and (a.layers * (p.h * q.k - p.k * q.h)).abs() <= 9999 * 648
+  }
+
+  if is_real(a) and is_real(b) and is_real(c) {
+    is_small_product(a.layers, p.k, q.l, p.l, q.k)
+    is_small_product(a.layers, p.l, q.h, p.h, q.l)
+    is_small_product(a.layers, p.h, q.k, p.k, q.h)
+  }
+}
+
 proof fn is_inside_walls(wall: Plane, point: Point) {
   claim if is_wall(wall) and is_near(point) { level(wall, point) < 0 }
 }
