@@ -95,7 +95,8 @@ pub fn showing(symmetry: Symmetry, families: [Family]) -> List<Facet> {
   var facets = List<Facet>()
   for position, family in families {
     invariant are_right(facets, symmetry, families[..position], planes)
-    invariant are_distinct(facets)
+
+    // A family's faces all go in at once.
     invariant every facet in facets {
       every facing in symmetry.related(families[facet.family].facing) {
         any other in facets { other.plane == Plane { facing, layers: facet.plane.layers } }

@@ -29,8 +29,6 @@ pub fn Miller.reduced(self) -> Miller? {
   partial = gcd(@h, @k)
   divisor = gcd(partial, @l)
   if divisor == 0 { return none }
-  proof divides_through(divisor, partial, @h)
-  proof divides_through(divisor, partial, @k)
   prove every factor: Int {
     factor < 2
       or @h / divisor % factor != 0

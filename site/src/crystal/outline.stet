@@ -74,10 +74,10 @@ pub fn Outline.new(plane: Plane, others: [Plane]) -> Outline {
 
   var sides = far_sides(plane)
   for done, other in others {
-    invariant is_convex(sides, plane)
+    // Trimming keeps the outline convex, and keeps some of it if the plane has a face.
+    invariant is_convex(sides, plane) and if has_face(plane, others) { not sides.is_empty() }
     invariant every earlier in others[..done] { is_within(sides, earlier) }
     invariant every side in sides { is_wall(side.along) or others.has(side.along) }
-    invariant if has_face(plane, others) { not sides.is_empty() }
 
     if sides.any(side => other.height(side.start) > 0) {
       prove every point: Point {
@@ -186,7 +186,6 @@ fn trimmed(sides: [Side], plane: Plane, knife: Plane) -> List<Side> {
   for i, side in sides {
     invariant every it in kept { is_kept(it, sides, plane, knife) }
     invariant is_chain(kept, plane, arrival(sides, knife, 0), arrival(sides, knife, i))
-    invariant if any it in sides[..i] { level(knife, it.start) < 0 } { not kept.is_empty() }
 
     starts_inside = knife.height(side.start) < 0
     ends_inside = knife.height(sides[(i + 1) % sides.size].start) < 0

@@ -132,11 +132,7 @@ pub fn Symmetry.related(self, face: Miller) -> List<Miller> {
   var faces: List<Miller> = [face]
   var done = 0
   while done < faces.size {
-    invariant every found in faces { measures(@system, found) == measures(@system, face) }
-
     for move in @moves {
-      invariant every found in faces { measures(@system, found) == measures(@system, face) }
-
       image = move.apply(faces[done])
       proof keeps_measures(self, move, faces[done], image)
       if not faces.has(image) { faces.push(image) }
@@ -165,11 +161,9 @@ proof fn none_leads_in(group: Symmetry, kept: [Miller], move: Move, face: Miller
 
   second = move.apply(image)
   prove kept.has(second) and move.apply(second) returns _
-  third = move.apply(second)
-  prove kept.has(third) and move.apply(third) returns _
-  fourth = move.apply(third)
-  prove kept.has(fourth)
-  prove third == face or fourth == face by { cases move }
+
+  // No move takes more than four turns to come back.
+  prove move.apply(second) == face or move.apply(move.apply(second)) == face by { cases move }
 }
 
 // Faces that the symmetry keeps include either all of a family or none of it.

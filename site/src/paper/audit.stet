@@ -69,10 +69,7 @@ pub proof fn has_good_tabs(sheets: [Sheet], model: Solid) {
   claim every edge in 0..model.edges.size {
     hinges_for(sheets, edge) == 1 or has_good_tab(sheets, edge)
   } by {
-    if hinges_for(sheets, edge) != 1 {
-      prove tabs_for(sheets, edge) > 0
-      finds_marks(sheets, edge)
-    }
+    if hinges_for(sheets, edge) != 1 { finds_marks(sheets, edge) }
   }
 }
 

@@ -74,6 +74,9 @@ fn best_pieces(model: Solid, size: ModelSize, tries: Int) -> List<Piece> {
   var best = tallest_first(unfold(model, stencils, 0, :longest))
   var least = trouble(best)
   for attempt in 1..tries {
+    // Whichever unfolding is ahead, it's complete.
+    invariant is_complete(best, model)
+
     order = if attempt % 2 == 0 { Order.longest } else { Order.nearest }
     pieces = tallest_first(unfold(model, stencils, attempt * count / tries, order))
     found = trouble(pieces)
@@ -84,6 +87,8 @@ fn best_pieces(model: Solid, size: ModelSize, tries: Int) -> List<Piece> {
 }
 
 fn tallest_first(take pieces: List<Piece>) -> List<Piece> {
+  claim is_permutation(result, old pieces)
+
   pieces.sort_by(it => -it.frame().footprint.height)
   pieces
 }

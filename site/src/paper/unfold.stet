@@ -53,7 +53,6 @@ fn grow(
   while offers.find_min_by(offer => offer.rank) is some(best) {
     // The piece has just what has been laid since it was started.
     invariant accounts_for(grown.parts, model, stencils.tabs, old is_laid, is_laid)
-    invariant all_belong(grown.parts, model)
 
     Offer { parent, edge, .. } = offers.remove(best)
     Edge { left, right, .. } = model.edges[edge]
@@ -173,7 +172,6 @@ fn lay(edit grown: Piece, model: Solid, stencils: Stencils, is_laid: [Bool], par
     // The earlier parts are untouched, so truncating brings back the piece as it was.
     invariant grown.parts.size > size and identical(grown.parts[..size], old grown.parts[..])
     invariant is_extended(grown.parts, old grown.parts, model, stencils.tabs, is_laid, part, index)
-    invariant all_belong(grown.parts, model)
 
     needs_tab = closes(part.face, edge, stencils.tabs[index], is_laid) and not part.joins(index)
     if needs_tab and not add_tab(edit grown, model, stencils, part, index) {

@@ -12,40 +12,13 @@ spec fn is_gcd(divisor: Int, first: Int, second: Int) -> Bool {
   }
 }
 
-proof fn divides_multiple(factor: Int, times: Int) {
-  require factor >= 0
-  claim divides(factor, times * factor)
-}
-
-proof fn divides_sum(factor: Int, a: Int, times: Int, b: Int) {
-  claim if divides(factor, a) and divides(factor, b) { divides(factor, a + times * b) }
-
-  if factor > 0 and divides(factor, a) and divides(factor, b) {
-    prove a == a / factor * factor and b == b / factor * factor
-    prove a + times * b == (a / factor + times * (b / factor)) * factor
-    divides_multiple(factor, a / factor + times * (b / factor))
-  }
-}
-
 proof fn takes_a_step(divisor: Int, first: Int, second: Int) {
   require second != 0 and is_gcd(divisor, second, first % second)
   claim is_gcd(divisor, first, second)
 
-  prove first == first % second + first / second * second
-
-  divides_sum(divisor, first % second, first / second, second)
   prove every factor: i128 {
     if divides(factor, first) and divides(factor, second) { divides(factor, first % second) }
-  } by {
-    divides_sum(factor, first, -(first / second), second)
   }
-}
-
-proof fn divides_through(factor: Int, middle: Int, number: Int) {
-  require divides(factor, middle) and divides(middle, number)
-  claim divides(factor, number)
-
-  if middle != 0 { divides_sum(factor, 0, number / middle, middle) }
 }
 
 proof fn divides_product(divisor: Int, factor: Int, number: Int) {
@@ -55,10 +28,6 @@ proof fn divides_product(divisor: Int, factor: Int, number: Int) {
     and divides(factor, number / divisor)
   claim divides(divisor * factor, number)
   claim number == 0 or divisor * factor <= number.abs()
-
-  prove number == number / divisor / factor * (divisor * factor)
-
-  divides_multiple(divisor * factor, number / divisor / factor)
 }
 
 proof fn is_greatest(face: Miller, partial: Int, divisor: Int, factor: Int) {
@@ -73,7 +42,5 @@ proof fn is_greatest(face: Miller, partial: Int, divisor: Int, factor: Int) {
     divides_product(divisor, factor, face.h)
     divides_product(divisor, factor, face.k)
     divides_product(divisor, factor, face.l)
-    prove divides(divisor * factor, partial)
-    prove divides(divisor * factor, divisor)
   }
 }

@@ -80,11 +80,6 @@ proof fn is_small_product(layers: Int, a: Int, b: Int, c: Int, d: Int) {
     and c.abs() <= 18
     and d.abs() <= 18
   claim (layers * (a * b - c * d)).abs() <= 9999 * 648
-
-  prove -324 <= a * b <= 324 and -324 <= c * d <= 324
-
-  product_grows(layers, a * b - c * d, 9999, 648)
-  product_grows(layers, c * d - a * b, 9999, 648)
 }
 
 // Each coordinate of a corner is the sum of three of these.
@@ -128,6 +123,7 @@ proof fn is_parallelogram(sides: [Side], plane: Plane) {
   prove every i in 0..4 {
     every j in 0..4 { level(sides[j].along, sides[i].start) <= 0 }
   } by {
+    // A corner on one wall is inside the opposite one.
     is_across(sides[0].along, sides[2].along, sides[i].start)
     is_across(sides[1].along, sides[3].along, sides[i].start)
   }
@@ -143,12 +139,6 @@ proof fn rises(plane: Plane, a: Plane, b: Plane, other: Plane, from: Point, to: 
   require level(plane, from) == 0 and level(plane, to) == 0
   claim turn(plane, a, b) * rise(other, from, to)
     == turn(plane, other, b) * rise(a, from, to) + turn(plane, a, other) * rise(b, from, to)
-
-  prove turn(plane, a, b) * rise(other, from, to)
-    == turn(other, a, b) * rise(plane, from, to)
-      + turn(plane, other, b) * rise(a, from, to)
-      + turn(plane, a, other) * rise(b, from, to)
-  prove rise(plane, from, to) == 0
 }
 
 // The same for two points on one side.
@@ -158,7 +148,6 @@ proof fn rises_along(plane: Plane, side: Plane, a: Plane, b: Plane, from: Point,
   claim turn(plane, side, a) * rise(b, from, to) == turn(plane, side, b) * rise(a, from, to)
 
   rises(plane, side, a, b, from, to)
-  prove rise(side, from, to) == 0
 }
 
 // Where the knife crosses a side, the outline turns left, at a point between that side's ends.
@@ -208,12 +197,9 @@ proof fn turns_left(
 
   rises_along(plane, along, before, knife, from, to)
   swaps(plane, along, before)
-  swaps(plane, along, knife)
   sign_of_rise(before, to, from)
   sign_of_rise(knife, from, to)
   sign_of_rise(knife, to, from)
-  signs(turn(plane, along, before), rise(knife, from, to))
-  signs(turn(plane, along, knife), rise(before, from, to))
 }
 
 proof fn swaps(plane: Plane, a: Plane, b: Plane) { claim turn(plane, a, b) == -turn(plane, b, a) }
@@ -230,9 +216,6 @@ proof fn sign_of_rise(plane: Plane, from: Point, to: Point) {
     rise(plane, from, to) >= 0
       and (rise(plane, from, to) == 0) == (level(plane, from) == level(plane, to))
   }
-
-  signs(from.w, level(plane, to))
-  signs(to.w, level(plane, from))
 }
 
 proof fn is_between(
@@ -258,10 +241,8 @@ proof fn is_between(
   sign_of_rise(other, outer, cut)
   sign_of_rise(knife, inner, cut)
   sign_of_rise(knife, cut, outer)
-  signs(turn(plane, along, knife), rise(other, inner, cut))
   signs(turn(plane, along, knife), rise(other, outer, cut))
   signs(turn(plane, along, other), rise(knife, inner, cut))
-  signs(turn(plane, along, other), rise(knife, outer, cut))
 }
 
 // If the knife leaves a point that's within all the sides, it leaves one of the corners.
@@ -298,9 +279,6 @@ proof fn is_below(plane: Plane, before: Plane, side: Side, knife: Plane, point: 
   sign_of_rise(knife, point, side.start)
   sign_of_rise(before, point, side.start)
   sign_of_rise(side.along, point, side.start)
-  signs(turn(plane, before, side.along), rise(knife, point, side.start))
-  signs(turn(plane, knife, side.along), rise(before, point, side.start))
-  signs(turn(plane, before, knife), rise(side.along, point, side.start))
 }
 
 // Otherwise every side would go up, or every side down, and the outline could never close.
@@ -319,11 +297,8 @@ proof fn has_lowest_corner(sides: [Side], plane: Plane, knife: Plane) {
 
     prove every i in 0..sides.size {
       if turn(plane, sides[last].along, knife) <= 0 { turn(plane, sides[i].along, knife) < 0 }
-    } by {
-      keeps_falling(sides, plane, knife, 0, i)
     }
 
-    swaps(plane, sides[0].along, sides[last].along)
     if last > 0 { cannot_close(sides, plane, knife, last) }
   }
 }
@@ -336,8 +311,6 @@ proof fn keeps_falling(sides: [Side], plane: Plane, knife: Plane, from: Int, to:
   }
 
   decreases to
-
-  prove not is_lowest(sides, plane, knife, to)
 
   if from < to { keeps_falling(sides, plane, knife, from, to - 1) }
 }
@@ -364,8 +337,4 @@ proof fn turns_add_up(plane: Plane, a: Plane, b: Plane, c: Plane, knife: Plane) 
 
   prove turn(plane, a, c) * turn(plane, b, knife)
     == turn(plane, a, b) * turn(plane, c, knife) + turn(plane, b, c) * turn(plane, a, knife)
-
-  signs(turn(plane, a, c), turn(plane, b, knife))
-  signs(turn(plane, a, b), turn(plane, c, knife))
-  signs(turn(plane, b, c), turn(plane, a, knife))
 }
