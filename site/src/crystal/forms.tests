@@ -31,6 +31,11 @@ test "the same indices make different forms under different symmetries" {
   expect name(:d3, Miller(1, 1, 1)) == "trigonal dipyramid"
 }
 
+test "four faces around a level axis are a rhombic prism, as they are around the upright one" {
+  face = each(Miller(1, 1, 0), Miller(0, 1, 1), Miller(1, 0, 1))
+  expect name(each(Symmetry.d2h, Symmetry.d2), face) == "rhombic prism"
+}
+
 expect symbol(:cubic, Miller(1, -1, 0)) == "1-10"
 expect symbol(:trigonal, Miller(2, 1, 1)) == "21-31"
 expect symbol(:hexagonal, Miller(9, 2, 1)) == "9 2 -11 1"
