@@ -29,10 +29,16 @@ pub fn name(group: Symmetry, face: Miller) -> Text {
 
   if group.system == :monoclinic { return "prism" }
 
-  ring = ring_name(group.system, faces.filter(it => it.l == face.l))
-  if face.l == 0 { return "{ring} prism" }
-  if faces.all(it => it.l == face.l) { return "{ring} pyramid" }
-  if faces.has(Miller(face.h, face.k, -face.l)) { return "{ring} dipyramid" }
+  // An orthorhombic prism can lie along any of the three axes.
+  if group.system == :orthorhombic and [face.h, face.k, face.l].has(0) { return "rhombic prism" }
+
+  ring = faces.filter(it => it.l == face.l)
+  if face.l == 0 { return "{ring_name(group.system, ring)} prism" }
+  if ring.size == faces.size { return "{ring_name(group.system, ring)} pyramid" }
+  if faces.has(Miller(face.h, face.k, -face.l)) {
+    return "{ring_name(group.system, ring)} dipyramid"
+  }
+
   if faces.size == 6 and faces.has(face.opposite()) { return "rhombohedron" }
   twisted_name(group.system, faces.size, group is :d2d | :d3d)
 }
@@ -44,7 +50,8 @@ fn ring_name(system: System, ring: [Miller]) -> Str {
     4 => if system == :tetragonal { "tetragonal" } else { "rhombic" }
     6 => if ring.has(symmetry.Move.half.apply(ring[0])) { "hexagonal" } else { "ditrigonal" }
     8 => "ditetragonal"
-    else => "dihexagonal"
+    12 => "dihexagonal"
+    else => panic("a ring has 3, 4, 6, 8 or 12 faces")
   }
 }
 
