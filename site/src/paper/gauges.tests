@@ -1,5 +1,7 @@
 // Ways for the tests of other files to measure what's on the paper.
+import extra/space
 import ./polygon { Polygon, V2 }
+import ./sheet { Mark }
 
 // On a sheet, y runs down, so a shape that looks counterclockwise has its points the other way.
 pub fn as_seen(points: [V2]) -> Polygon { Polygon(points.reversed()) }
@@ -36,4 +38,12 @@ pub fn nearest_approach(a: Polygon, b: Polygon) -> F64 {
   }
 
   least
+}
+
+// The box that a number's ink fills in a wide, bold font.
+pub fn ink(mark: Mark) -> Polygon {
+  ems = mark.label().bytes.sum(it => if it == '.' { 0.38 } else { 0.7 })
+  along = space.direction_from_degrees(mark.degrees) * mark.size
+  (right, up) = (along * (ems / 2.0), along.perpendicular() * 0.38)
+  Polygon([mark.at - right - up, mark.at + right - up, mark.at + right + up, mark.at - right + up])
 }

@@ -3,7 +3,7 @@ import ../crystal/code
 import ../crystal/samples { cut_cube, sample }
 import ../crystal/specimens
 import ../crystal/symmetry { Symmetry }
-import ./gauges { as_seen }
+import ./gauges { as_seen, ink }
 import ./polygon { Polygon, V2, are_apart }
 import ./sheet { Mark }
 
@@ -191,14 +191,6 @@ test "however crowded the net, a tab isn't short if either face of its edge has 
       expect not roomy.has(edge)
     }
   }
-}
-
-// The box that a number's ink fills in a wide, bold font.
-fn ink(mark: Mark) -> Polygon {
-  ems = mark.label().bytes.sum(it => if it == '.' { 0.38 } else { 0.7 })
-  along = space.direction_from_degrees(mark.degrees) * mark.size
-  (right, up) = (along * (ems / 2.0), along.perpendicular() * 0.38)
-  Polygon([mark.at - right - up, mark.at + right - up, mark.at + right + up, mark.at - right + up])
 }
 
 test "each number is within its tab or its face, and clear of the other numbers" (

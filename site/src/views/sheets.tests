@@ -4,6 +4,7 @@ import vectors { vec2 }
 import ../crystal/code
 import ../crystal/miller { Miller }
 import ../crystal/specimens
+import ../paper/gauges { ink, shared_area }
 import ../paper/net { Net }
 import ../paper/polygon { Polygon, V2 }
 import ../paper/stencil { ModelSize }
@@ -150,5 +151,19 @@ test "on paper, every sheet is there, with a millimeter of the net to a millimet
     expect_drawn(tab, svg, paper)
     expect tab.texts(css("{svg} .title"))
       == ["Amazonite, 130 mm · sheet {i + 1} of {pattern.sheets.size}"]
+  }
+}
+
+test "on paper, no face's indices run into a number" {
+  set_time_limit(120s)
+  (name, size) = each(("Tourmaline", 90), ("Quartz", 150))
+  (tab, pattern) = open_mineral(name, size)
+  tab.set_printing(true)
+  for i, paper in pattern.sheets {
+    for Place { low, high } in places(tab, ".printout svg:nth-child({i + 1})", ".face-label") {
+      label = Polygon([low, vec2(high.x, low.y), high, vec2(low.x, high.y)])
+      expect paper.edge_marks.filter(it => shared_area(ink(it), label) > 0.0).map(it => it.number)
+        == []
+    }
   }
 }
