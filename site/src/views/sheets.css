@@ -1,6 +1,6 @@
 .sheet-of-paper { display: block; width: 100%; background: white; fill: #222 }
 .glue-tab { fill: #ececec }
-.panels { fill: #0007; font-size: 3px }
+.panels { fill: #0007 }
 path { fill: none; stroke: #222; stroke-width: 0.3; stroke-linecap: round }
 .folds { stroke-width: 0.2 }
 .tab-numbers, .edge-numbers { text-anchor: middle }

@@ -1,7 +1,7 @@
 // The sheets of the net, as they're printed. One unit of the SVG is a millimeter.
 import ../bench
-import ../crystal/forms
 import ../drawing/paths
+import ../paper/labels
 import ../paper/sheet { Mark, Sheet }
 import ../printing
 import ./notation { FaceLabel }
@@ -42,14 +42,13 @@ view Panels(paper: Sheet) {
 
   <g class="panels">
     for i, panel in paper.panels key i {
-      symbol = forms.symbol(bench.crystal.symmetry.system, panel.facet.plane.facing)
       <polygon
         points={paths.points(panel.points)}
         fill="hsl({color.hue_of(panel.facet.family)} {color.saturation}% {lightness}%)"
       />
-      if panel.room >= 7.0 {
-        <FaceLabel symbol="({symbol})" x={panel.center.x} y={panel.center.y}/>
-      }
+    }
+    for label in labels.on_sheet(paper, bench.crystal.symmetry.system) key label.face {
+      <FaceLabel symbol={label.symbol} x={label.at.x} y={label.at.y} size={label.size}/>
     }
   </g>
 }

@@ -9,4 +9,4 @@
 }
 .specimen:active { cursor: grabbing }
 .specimen:focus:not(:focus-visible) { outline: none }
-.labels { fill: white; font-size: 5.5px; paint-order: stroke; stroke: #0006; stroke-width: 0.8 }
+.labels { fill: white; paint-order: stroke; stroke: #0006; stroke-width: 0.8 }

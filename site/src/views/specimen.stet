@@ -61,7 +61,7 @@ view Labels(panes: [Pane]) {
     for i, pane in panes key i {
       spot = pane.label_spot(5.0) else continue
       symbol = forms.symbol(bench.crystal.symmetry.system, pane.facet.plane.facing)
-      <FaceLabel symbol={symbol} x={spot.x} y={spot.y}/>
+      <FaceLabel symbol={symbol} x={spot.x} y={spot.y} size={5.5}/>
     }
   </g>
 }
