@@ -167,3 +167,10 @@ test "on paper, no face's indices run into a number" {
     }
   }
 }
+
+test "a bar stops at the end of its index, and doesn't run on over the bracket" {
+  tab = open_tab("/?crystal=s6.quartz.red.5_5_9_700")
+  tab.type("Model size", "160")
+  expect tab.texts(css(".preview .face-label")).has("(5 5 10 9)")
+  expect Set.of(tab.texts(css(".preview .barred"))) == Set.of(["0", "1", "5", "9"])
+}
