@@ -31,7 +31,14 @@ pub view Indices(symbol: Str) {
 
 // The same for an SVG, centered on a point.
 pub view FaceLabel(symbol: Str, x: F64, y: F64, size: F64) {
-  <text class="face-label" x={x.round_to(2)} y={y.round_to(2)} font-size={size} dy="0.35em" text-anchor="middle">
+  <text
+    class="face-label"
+    x={x.round_to(2)}
+    y={y.round_to(2)}
+    font-size={size}
+    dy="0.35em"
+    text-anchor="middle"
+  >
     for i, glyph in glyphs(symbol) key i {
       <tspan class.barred={glyph.is_barred}>{glyph.text}</tspan>
     }
