@@ -3,12 +3,12 @@
 pub data Glyph { text: Text, is_barred: Bool }
 
 pub fn glyphs(symbol: Str) -> List<Glyph> {
-  // Indices are spaced out when one has two digits, and then its bar runs on to the next space.
+  // Indices are spaced out when one has two digits, and then a bar runs to the end of its index.
   is_spaced = symbol.has(' ')
   var found = List<Glyph>()
   var is_barred = false
   for letter in symbol.chars {
-    if letter == ' ' { is_barred = false }
+    if letter is ' ' | ')' { is_barred = false }
     if letter != '-' { found.push(Glyph { text: "{letter}", is_barred }) }
     is_barred = letter == '-' or (is_barred and is_spaced)
   }
