@@ -1,4 +1,4 @@
-import test_tabs { css, open_tab, wait }
+import test_tabs { BrowserTab, css, open_tab, wait }
 
 with test_tabs
 
@@ -100,6 +100,31 @@ test "a whole drag of a slider is one step to undo" {
   expect tab.value(octahedron) == "140" and tab.is_disabled("Undo")
   tab.click("Redo")
   expect tab.texts(css(".stage h2")) == ["Cube"]
+}
+
+const dodecahedron = "Distance of rhombic dodecahedron 110"
+
+// How far a slider's thumb is from its left end, in pixels. The thumb is 16 wide.
+fn thumb_of(tab: BrowserTab, slider: Str) -> F64 {
+  [least, most, now] = [
+    tab.attribute(slider, "min"),
+    tab.attribute(slider, "max"),
+    tab.value(slider),
+  ].filter_map(it => it?.to_float()) else panic("a slider has three numbers")
+  8.0 + (tab.bounding_box(slider).width - 16.0) * (now - least) / (most - least)
+}
+
+test "a slider that's let go where it started leaves the net as it was" {
+  tab = open_tab("/")
+  tab.click("Garnet")
+  (before, thumb) = (tab.texts(css(".tally")), thumb_of(tab, dodecahedron))
+  tab.point_at(dodecahedron, thumb, 10)
+  tab.pointer_down()
+  tab.point_at(dodecahedron, thumb + 30.0, 10)
+  expect tab.texts(css(".tally")) != before
+  tab.point_at(dodecahedron, thumb, 10)
+  tab.pointer_up()
+  expect tab.texts(css(".stage h2")) == ["Garnet"] and tab.texts(css(".tally")) == before
 }
 
 test "a slider follows its family when the row above it is removed" {

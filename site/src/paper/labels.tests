@@ -1,6 +1,5 @@
 import vectors { vec2 }
 import ../crystal/samples { sample }
-import ../crystal/solid { Solid }
 import ../crystal/specimens
 import ../crystal/symmetry { Symmetry }
 import ./gauges { as_seen, ink, shared_area }
