@@ -127,6 +127,42 @@ test "a slider that's let go where it started leaves the net as it was" {
   expect tab.texts(css(".stage h2")) == ["Garnet"] and tab.texts(css(".tally")) == before
 }
 
+type Gesture = mouse | mouse_let_go_outside | finger | finger_interrupted
+
+test "however and wherever a slide ends, the net is the one that the crystal's link gives" {
+  set_time_limit(120s)
+  tab = open_tab("/")
+  tab.set_frame_rate(2)
+  tab.click("Garnet")
+  start = thumb_of(tab, dodecahedron)
+  for gesture in Gesture.all {
+    for end in [start + 2.0, start] {
+      slide(tab, gesture, start, start + 30.0, end)
+      tab.click("Copy link")
+      friend = open_tab(tab.address(), browser: "friend")
+      cuts = [tab, friend].map(it => it.attribute(css(".printout svg:first-child .cuts"), "d"))
+      expect (gesture, cuts[0] == cuts[1]) == (gesture, true)
+      friend.close()
+      tab.click("Garnet")
+    }
+  }
+}
+
+fn slide(tab: BrowserTab, gesture: Gesture, from: F64, by_way_of: F64, to: F64) {
+  if gesture is :mouse | :mouse_let_go_outside {
+    tab.point_at(dodecahedron, from, 10)
+    tab.pointer_down()
+    tab.point_at(dodecahedron, by_way_of, 10)
+    tab.point_at(dodecahedron, to, if gesture == :mouse { 10.0 } else { 200.0 })
+    tab.pointer_up()
+  } else {
+    tab.finger_down(dodecahedron, from, 10)
+    tab.finger_move(dodecahedron, by_way_of, 10)
+    tab.finger_move(dodecahedron, to, 10)
+    if gesture == :finger { tab.finger_up() } else { tab.cancel_touch() }
+  }
+}
+
 test "a slider follows its family when the row above it is removed" {
   tab = open_tab("/")
   tab.resize(1280, 800)
