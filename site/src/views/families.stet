@@ -74,6 +74,7 @@ view Row(crystal: Recipe, position: Int, share: Share?) {
     >
       <Icon name={icons.x}/>
     </button>
+    // A slider that's let go where it started sends no change.
     <input
       type="range"
       aria-label="Distance of {name} {symbol}"
@@ -83,6 +84,8 @@ view Row(crystal: Recipe, position: Int, share: Share?) {
       value={Int(family.layers)}
       on.input={bench.slide(position, value)}
       on.change={bench.settle()}
+      on.pointerup={bench.settle()}
+      on.pointercancel={bench.settle()}
     />
     <p>
       <span class="share">{describe(crystal, position, share)}</span>
