@@ -85,6 +85,14 @@ test "resting on a family's name dims the other faces" {
   expect tab.count(css(".specimen .dimmed")) == 0
 }
 
+test "so does going to its name with the Tab key" {
+  tab = open_tab("/")
+  tab.press_in("Distance of cube 100", "tab")
+  expect tab.count(css(".specimen .dimmed")) == 6
+  tab.press("tab")
+  expect tab.count(css(".specimen .dimmed")) == 0
+}
+
 test "a whole drag of a slider is one step to undo" {
   tab = open_tab("/")
   tab.point_at(octahedron, 60, 10)
