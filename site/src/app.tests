@@ -93,6 +93,37 @@ test "so does going to its name with the Tab key" {
   expect tab.count(css(".specimen .dimmed")) == 0
 }
 
+// The positions of the specimen's faces that are dimmed.
+fn dimmed(tab: BrowserTab) -> List<Int> {
+  List
+    .filled_by(tab.count(css(".specimen polygon")), i => i)
+    .filter(i => tab.count(css(".specimen polygon.dimmed:nth-child({i + 1})")) == 1)
+}
+
+test "whatever the pointer picks out from any part of a row, so does one of the Tab key's stops" {
+  set_time_limit(120s)
+  tab = open_tab("/")
+  tab.click("Spin")
+  tab.click(each("Sphalerite", "Amazonite"))
+  rows = tab.count(css(".family"))
+  var by_pointer = Set<List<Int>>(), by_keys = Set<List<Int>>()
+  for row in 1..=rows {
+    for part in 1..=tab.count(css(".family:nth-child({row}) > *")) {
+      tab.hover(css(".family:nth-child({row}) > :nth-child({part})"))
+      by_pointer.add(dimmed(tab))
+    }
+  }
+
+  tab.hover(css("h1"))
+  tab.focus("Class")
+  while not tab.is_focused("Add a family") {
+    tab.press("tab")
+    by_keys.add(dimmed(tab))
+  }
+
+  expect by_pointer.size == rows + 1 and by_keys == by_pointer
+}
+
 test "a whole drag of a slider is one step to undo" {
   tab = open_tab("/")
   tab.point_at(octahedron, 60, 10)
