@@ -60,7 +60,13 @@ view Row(crystal: Recipe, position: Int, share: Share?) {
     style.--hue="hsl({crystal.tint.hue_of(position)} {crystal.tint.saturation}% 62%)"
     style.--shows="{showing_percent(crystal, position)}%"
   >
-    <h3 on.pointerenter={bench.pick(position)} on.pointerleave={bench.pick(none)}>
+    <h3
+      tabindex="0"
+      on.pointerenter={bench.pick(position)}
+      on.pointerleave={bench.pick(none)}
+      on.focus={bench.pick(position)}
+      on.blur={bench.pick(none)}
+    >
       <span class="form-name">{forms.capitalized(name)}</span> " " <Indices symbol={symbol}/>
     </h3>
     if share is not none and crystal.families.size > 1 {
