@@ -250,6 +250,14 @@ test "the page fits a phone" {
   expect not tab.overflows_horizontally(css("html"))
 }
 
+test "in a narrow window, a control that the Tab key reaches isn't left behind the crystal" {
+  tab = open_tab("/")
+  tab.resize(375, 667)
+  tab.focus("Print")
+  while not tab.is_focused("Distance of cube 100") { tab.press("shift+tab") }
+  expect not tab.bounding_box("Distance of cube 100").overlaps(tab.bounding_box(css(".stage")))
+}
+
 test "clicking and typing at random breaks nothing" {
   set_time_limit(120s)
   tab = open_tab("/")
