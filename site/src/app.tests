@@ -258,6 +258,34 @@ test "in a narrow window, a control that the Tab key reaches isn't left behind t
   expect not tab.bounding_box("Distance of cube 100").overlaps(tab.bounding_box(css(".stage")))
 }
 
+// `point_at` fails if anything else is at the point.
+fn expect_focus_in_sight(tab: BrowserTab, window_height: Int) {
+  box = tab.bounding_box(css(":focus"))
+  expect 0.0 <= box.y + box.height / 2.0 <= F64(window_height)
+  if tab.is_focused(css(".specimen")) {
+    tab.point_at(css(":focus"), 0, 0)
+  } else {
+    tab.point_at(css(":focus"), box.width / 2.0, box.height / 2.0)
+  }
+
+  expect tab.bounding_box(css(":focus")) == box
+}
+
+test "in a window of any shape, each of the Tab key's stops is in sight, forward and back" {
+  set_time_limit(120s)
+  (width, height) = each((375, 667), (640, 320), (700, 500), (800, 600), (1280, 800))
+  tab = open_tab("/")
+  tab.click("Spin")
+  tab.resize(width, height)
+  tab.focus("System")
+  for (key, last) in [("tab", "Zoom in"), ("shift+tab", "System")] {
+    while not tab.is_focused(last) {
+      tab.press(key)
+      expect_focus_in_sight(tab, height)
+    }
+  }
+}
+
 test "clicking and typing at random breaks nothing" {
   set_time_limit(120s)
   tab = open_tab("/")
