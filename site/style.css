@@ -38,6 +38,8 @@
   .bench { grid-template: minmax(36rem, auto) auto / 20rem minmax(0, 1fr) }
   .drawer { overflow: visible }
   .stage { position: sticky; top: 0; max-height: 100dvh }
+  /* The paper slides over the stage, and mustn't hide the keyboard's focus. */
+  .stage:has(:focus-visible) { z-index: 3 }
   .paper { grid-column: 1 / -1; padding-inline: max(1.25rem, 50% - 18rem) }
 }
 
@@ -46,9 +48,18 @@
   .masthead { gap: 0; padding-inline: 0.75rem 0.25rem }
   .masthead h1 { font-size: 1.2rem }
   .tools { gap: 0 }
-  .bench { display: flex; flex-direction: column }
-  .stage { order: -1; z-index: 1; height: max(19rem, 50svh) }
+  .bench { --stage-height: max(19rem, 50svh); display: flex; flex-direction: column }
+  .stage { order: -1; z-index: 1; height: var(--stage-height) }
   .paper { z-index: 2 }
+
+  /* The browser would count a control that's behind the stage as being in view. */
+  .controls * { scroll-margin-top: calc(var(--stage-height) + 1rem) }
+}
+
+/* In a low window, that would leave no room for the sliders. */
+@media screen and (width < 44rem) and (height < 30rem) {
+  .stage { position: static }
+  .controls * { scroll-margin-top: 0 }
 }
 
 @page { margin: 10mm }

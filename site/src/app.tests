@@ -261,11 +261,14 @@ test "in a narrow window, a control that the Tab key reaches isn't left behind t
 // `point_at` fails if anything else is at the point.
 fn expect_focus_in_sight(tab: BrowserTab, window_height: Int) {
   box = tab.bounding_box(css(":focus"))
-  expect 0.0 <= box.y + box.height / 2.0 <= F64(window_height)
+
+  // The net's preview can be taller than the window.
+  (top, bottom) = (max(box.y, 0.0), min(box.y + box.height, F64(window_height)))
+  expect bottom - top >= min(box.height, F64(window_height)) / 2.0
   if tab.is_focused(css(".specimen")) {
     tab.point_at(css(":focus"), 0, 0)
   } else {
-    tab.point_at(css(":focus"), box.width / 2.0, box.height / 2.0)
+    tab.point_at(css(":focus"), box.width / 2.0, (top + bottom) / 2.0 - box.y)
   }
 
   expect tab.bounding_box(css(":focus")) == box
@@ -275,6 +278,7 @@ test "in a window of any shape, each of the Tab key's stops is in sight, forward
   set_time_limit(120s)
   (width, height) = each((375, 667), (640, 320), (700, 500), (800, 600), (1280, 800))
   tab = open_tab("/")
+  tab.set_frame_rate(2)
   tab.click("Spin")
   tab.resize(width, height)
   tab.focus("System")
