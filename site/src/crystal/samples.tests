@@ -1,8 +1,10 @@
 // Crystals for the tests of other files to use.
 import random
+import ./advice
 import ./family { Family }
 import ./lattice { Lattice }
 import ./miller { Miller }
+import ./recipe { Recipe }
 import ./solid { Solid }
 import ./symmetry { Symmetry }
 
@@ -37,4 +39,18 @@ pub fn sample(group: Symmetry, seed: u32, most_families: Int) -> Sample {
   }
 
   Sample { symmetry: group, axes, families }
+}
+
+// A crystal that the controls could make, with its sliders anywhere, and often at their ends.
+pub fn closed_recipe(group: Symmetry, seed: u32) -> Recipe? {
+  var rng = random.new(seed), made = Recipe(group, :red)
+  choices = Lattice.all.filter(it => it.system == group.system)
+  made.set_axes(choices[rng.below(choices.size)])
+  reach = [1, 2, 9][rng.below(3)]
+  for _ in 0..=rng.below(3) {
+    indices = List.filled_by(3, _ => rng.below(2 * reach + 1) - reach)
+    made.add(Miller(indices[0], indices[1], indices[2]), 3.0 * rng.float()) catch _ { continue }
+  }
+
+  advice.closed(made)
 }
