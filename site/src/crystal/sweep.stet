@@ -11,9 +11,11 @@ pub fn Sweep.new(crystal: Recipe, position: Int) -> Sweep {
   family = crystal.families[position]
   now = crystal.distance(family.facing, family.layers)
 
-  // It goes a little past each end, so that the pure shape there lasts for a moment.
-  far = min(1.03 * (advice.vanishing_distance(crystal, position) else (1.6 * now)), recipe.farthest)
-  near = max(0.97 * (advice.takeover_distance(crystal, position) else (0.5 * far)), recipe.nearest)
+  // It goes a little past each end, so that the pure shape there lasts for a moment. A family that
+  // never grows out, or never takes over, goes to that end of its slider.
+  gone = advice.vanishing_distance(crystal, position) else recipe.farthest
+  alone = advice.takeover_distance(crystal, position) else recipe.nearest
+  (far, near) = (min(1.03 * gone, recipe.farthest), max(0.97 * alone, recipe.nearest))
   (middle, swing) = ((far + near) / 2.0, max((far - near) / 2.0, 0.05))
   Sweep { middle, swing, start: ((now - middle) / swing).clamp(-1.0, 1.0).acos() }
 }
