@@ -1,3 +1,4 @@
+import ./code
 import ./specimens
 import ./symmetry { Symmetry }
 
@@ -25,4 +26,14 @@ test "a prism is closed by its ends alone" {
   prism.add(Miller(1, 1, 0), 1.0)
   made = closed(prism) else panic("there's room")
   expect made.families.map(it => it.facing) == [Miller(1, 1, 0), Miller(0, 0, 1)]
+}
+
+test "a family that's added to a small crystal isn't rounded out of it" {
+  small = code.parse("oh.cube.red.4_-5_3_106.2_5_5_110") else panic("the code is right")
+  expect shows_last(with_family(small, Miller(1, 1, 0)))
+}
+
+fn shows_last(crystal: Recipe) -> Bool {
+  model = crystal.cut() else panic("adding faces can't open a crystal")
+  model.faces.any(it => it.facet.family == crystal.families.size - 1)
 }
