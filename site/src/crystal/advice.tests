@@ -1,4 +1,5 @@
 import ./code
+import ./samples { closed_recipe }
 import ./specimens
 import ./symmetry { Symmetry }
 
@@ -36,4 +37,16 @@ test "a family that's added to a small crystal isn't rounded out of it" {
 fn shows_last(crystal: Recipe) -> Bool {
   model = crystal.cut() else panic("adding faces can't open a crystal")
   model.faces.any(it => it.facet.family == crystal.families.size - 1)
+}
+
+test "a new family shows on any crystal, if it would at any stop of its slider" (
+  group: Symmetry,
+  seed: u32,
+) {
+  crystal = closed_recipe(group, seed) else return
+  for suggestion in suggestions(crystal) {
+    var deepest = copy suggestion.crystal
+    deepest.set_layers(crystal.families.size, 1)
+    expect shows_last(suggestion.crystal) == shows_last(deepest)
+  }
 }

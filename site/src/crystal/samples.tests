@@ -41,15 +41,17 @@ pub fn sample(group: Symmetry, seed: u32, most_families: Int) -> Sample {
   Sample { symmetry: group, axes, families }
 }
 
-// A crystal that the controls could make, with its sliders anywhere, and often at their ends.
+// A crystal that the controls could make, with its sliders anywhere, and often at their ends. Half
+// of them are so small that one layer is a large step.
 pub fn closed_recipe(group: Symmetry, seed: u32) -> Recipe? {
   var rng = random.new(seed), made = Recipe(group, :red)
   choices = Lattice.all.filter(it => it.system == group.system)
   made.set_axes(choices[rng.below(choices.size)])
   reach = [1, 2, 9][rng.below(3)]
-  for _ in 0..=rng.below(3) {
+  most = [0.5, 3.0][rng.below(2)]
+  for _ in 0..=rng.below(if group.system == :cubic { 2 } else { 6 }) {
     indices = List.filled_by(3, _ => rng.below(2 * reach + 1) - reach)
-    made.add(Miller(indices[0], indices[1], indices[2]), 3.0 * rng.float()) catch _ { continue }
+    made.add(Miller(indices[0], indices[1], indices[2]), most * rng.float()) catch _ { continue }
   }
 
   advice.closed(made)
