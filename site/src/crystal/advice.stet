@@ -39,15 +39,20 @@ pub fn takeover_distance(crystal: Recipe, position: Int) -> F64? {
 // Adds a family deep enough to be seen, but not so deep that it takes over the crystal.
 pub fn with_family(crystal: Recipe, indices: Miller) -> Recipe {
   touching = touching_distance(crystal, crystal.admit(indices)) else 1.4
-  var next = copy crystal
+  var best: Recipe? = none
   for depth in [0.82, 0.9, 0.95, 0.98] {
-    next = crystal
+    var next = copy crystal
     next.add(indices, touching * depth)
-    model = next.cut() else break
-    if caption.shares(next, model)[crystal.families.size].percent <= 35.0 { break }
+    model = next.cut() else return next
+    share = caption.shares(next, model)[crystal.families.size]
+
+    // Where layers are thick, the shallowest of these can round to a plane that misses the crystal.
+    if share.faces == 0 { return best else next }
+    if share.percent <= 35.0 { return next }
+    best = next
   }
 
-  next
+  best else panic("there's a depth to try")
 }
 
 // Faces with small indices are the commonest in nature.
