@@ -1,0 +1,124 @@
+#!/usr/bin/env python3
+"""Prints the built page from Chromium, to check what a page test can't see."""
+import base64, functools, http.server, json, os, re
+import shutil, subprocess, tempfile, threading, time, zlib
+
+PAPERS = {"A4": (210, 297), "US Letter": (215.9, 279.4)}
+
+
+class QuietFiles(http.server.SimpleHTTPRequestHandler):
+    def log_message(self, *_):
+        pass
+
+
+class Tab:
+    """A tab of a headless Chromium, which takes commands on descriptor 3 and answers on 4."""
+
+    def __init__(self, profile):
+        chromium = os.environ.get("CHROME_PATH") or shutil.which("chromium") or "google-chrome"
+        flags = ["--headless", "--remote-debugging-pipe", f"--user-data-dir={profile}"]
+        if os.geteuid() == 0:
+            flags.append("--no-sandbox")  # Chromium won't start as root without this.
+        self.browser = subprocess.Popen(
+            ["sh", "-c", 'exec "$@" 3<&0 4>&1 </dev/null >/dev/null 2>&1', "sh", chromium, *flags],
+            stdin=subprocess.PIPE,
+            stdout=subprocess.PIPE,
+        )
+        self.sent, self.unread, self.session = 0, b"", {}
+        target = self.ask("Target.createTarget", url="about:blank")
+        self.session = self.ask("Target.attachToTarget", flatten=True, **target)
+
+    def ask(self, method, **params):
+        self.sent += 1
+        message = {"id": self.sent, "method": method, "params": params, **self.session}
+        self.browser.stdin.write(json.dumps(message).encode() + b"\0")
+        self.browser.stdin.flush()
+        while True:
+            while b"\0" not in self.unread:
+                more = self.browser.stdout.read1()
+                assert more, "Chromium has gone"
+                self.unread += more
+            text, self.unread = self.unread.split(b"\0", 1)
+            reply = json.loads(text)
+            if reply.get("id") == self.sent:
+                assert "result" in reply, reply
+                return reply["result"]
+
+    def run(self, script):
+        reply = self.ask("Runtime.evaluate", expression=script, returnByValue=True)
+        assert "exceptionDetails" not in reply, reply
+        return reply["result"].get("value")
+
+    def wait_for(self, condition):
+        deadline = time.monotonic() + 60
+        while not self.run(f"Boolean({condition})"):
+            assert time.monotonic() < deadline, f"it never came true that {condition}"
+            time.sleep(0.05)
+
+    def close(self):
+        self.browser.stdin.close()  # Chromium exits when its commands end.
+        self.browser.wait(60)
+
+
+def check_print_button(tab):
+    tab.run("window.print = () => { window.prints = (window.prints ?? 0) + 1 }")
+    tab.run("[...document.querySelectorAll('button')].find(it => it.textContent == 'Print').click()")
+    tab.wait_for("window.prints == 1")
+
+
+def check_pages(tab, size, sheets):
+    tab.run(f"""{{
+        const slider = document.querySelector('[aria-label="Model size"]')
+        slider.value = {size}
+        slider.dispatchEvent(new Event('input', {{ bubbles: true }}))
+    }}""")
+    tab.wait_for(f"document.querySelectorAll('.printout svg').length == {sheets}")
+    for paper, (width, height) in PAPERS.items():
+        reply = tab.ask("Page.printToPDF", paperWidth=width / 25.4, paperHeight=height / 25.4)
+        pdf = base64.b64decode(reply["data"])
+        pages = len(re.findall(rb"/Type\s*/Page\b", pdf))
+        assert pages == sheets, f"{sheets} sheets took {pages} pages of {paper}"
+        assert abs(scale_of(pdf) - 1) < 0.001, f"{paper} is printed at {scale_of(pdf):.0%}"
+
+
+def scale_of(pdf):
+    """A browser shrinks a page that's too wide. At full size, a pixel is 3/4 of a point."""
+    drawing = zlib.decompress(re.search(rb"stream\n(.*?)\nendstream", pdf, re.S)[1])
+    to_points, to_dots = re.findall(rb"^(\S+) 0 0 \S+ \S+ \S+ cm$", drawing, re.M)[:2]
+    return float(to_points) * float(to_dots) / 0.75
+
+
+def check_line(tab, selector, is_dashed, is_dark):
+    color, opacity, width, dashes = tab.run(f"""{{
+        const style = getComputedStyle(document.querySelector('{selector}'));
+        [style.stroke, style.strokeOpacity, style.strokeWidth, style.strokeDasharray]
+    }}""")
+    rgb = re.fullmatch(r"rgb\((\d+), (\d+), (\d+)\)", color)
+    assert rgb and all((int(it) < 128) == is_dark for it in rgb.groups()), (selector, color)
+    assert float(opacity) >= 0.5 and 0.2 <= float(width[:-2]) <= 0.6, (selector, opacity, width)
+    assert (dashes != "none") == is_dashed, (selector, dashes)
+
+
+def main():
+    files = functools.partial(QuietFiles, directory=os.environ["SITE"])
+    server = http.server.ThreadingHTTPServer(("127.0.0.1", 0), files)
+    threading.Thread(target=server.serve_forever, daemon=True).start()
+    with tempfile.TemporaryDirectory(ignore_cleanup_errors=True) as profile:
+        tab = Tab(profile)
+        try:
+            cube = f"http://127.0.0.1:{server.server_port}/?crystal=oh.cube.violet.1_0_0_60"
+            tab.ask("Page.navigate", url=cube)
+            tab.wait_for("document.readyState == 'complete' && document.querySelector('.printout')")
+            check_line(tab, ".specimen .seen-edges", is_dashed=False, is_dark=False)
+            check_line(tab, ".specimen .hidden-edges", is_dashed=True, is_dark=False)
+            check_print_button(tab)
+            check_pages(tab, size=160, sheets=3)
+            check_pages(tab, size=80, sheets=1)
+            tab.ask("Emulation.setEmulatedMedia", media="print")
+            check_line(tab, ".printout .cuts", is_dashed=False, is_dark=True)
+            check_line(tab, ".printout .folds", is_dashed=True, is_dark=True)
+        finally:
+            tab.close()
+
+
+main()
