@@ -17,7 +17,7 @@ const effort = 700
 pub const fiddly_edge = 3.0
 
 // `scale` is how many millimeters one of the solid's units takes. Only `Net.new` makes one, and
-// other files can't change it, so its claims cover whatever the page prints.
+// other files can't change it, so its claims hold for every Net.
 pub type Net {
   pub readonly sheets: List<Sheet>,
   pub readonly scale: F64,

@@ -1,5 +1,4 @@
 // The shapes that a glue tab can have, and which of them are good enough for an edge.
-import vectors { vec2 }
 import ./lettering { least_type }
 import ./polygon { Polygon, V2 }
 

@@ -1,3 +1,5 @@
+import vectors { vec2 }
+
 fn rectangle(width: F64, height: F64) -> Polygon {
   Polygon([vec2(0.0, 0.0), vec2(width, 0.0), vec2(width, height), vec2(0.0, height)])
 }
