@@ -170,3 +170,14 @@ test "a tab's number and its partner are in different places" {
 
   expect places.size == 14
 }
+
+test "the zoom buttons cover neither the ruler nor any other part of the sheet" {
+  tab = open_tab("/")
+  (width, height) = each((360, 740), (1280, 800))
+  tab.resize(width, height)
+  for part in [".preview .ruler", ".preview .sheet-of-paper"] {
+    for button in ["Zoom in", "Zoom out", "Show all"] {
+      expect not tab.bounding_box(button).overlaps(tab.bounding_box(css(part)))
+    }
+  }
+}
