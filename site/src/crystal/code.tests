@@ -21,3 +21,15 @@ test "a code that the page couldn't have written is refused" {
   expect parse("oh.cube.red.1_1_1_140.{bad_family}") is none
   expect parse("oh.cube.red" + ".1_0_0_60".repeat(9)) is none
 }
+
+test "someone's own axes are written as they were given" {
+  text =
+    each("d4h.45p94_29p59.red.1_0_1_53", "ci.8p144_12p787_7p16_94p26_116p6_87p67.red", "c6.1_8.red")
+  expect parse(text).map(write) == text
+}
+
+test "a code with axes that would be refused is refused" {
+  expect parse(each("oh.1.red", "oh..red", "oh.1_1_1.red", "d4h.1.red", "d4h.1_1_2.red")) is none
+  expect parse("d4h.{each("_1", "0_1", "1p00001_1", "1_8p0001", "101_100", "1p1p1_1")}.red") is none
+  expect parse(each("c2h.1_1_1_135p01.red", "ci.1_1_1_120_120_120.red")) is none
+}

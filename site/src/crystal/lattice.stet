@@ -1,13 +1,14 @@
 // The lengths and angles of a mineral's axes, which turn whole-number coordinates into real space.
 import vectors { vec3 }
 import extra/space { Mat3 }
+import ./cell { Angle, Cell, Length, OwnCell, radians }
 import ./miller { Miller }
 import ./symmetry { System }
 
 pub type V3 = vectors.Vec3<F64>
 
-pub table Lattice | system: System | a: F64 | b: F64 | c: F64 | alpha: F64 | beta: F64
-    | gamma: F64 {
+pub table Listed | system: System | a: Length | b: Length | c: Length | alpha: Angle | beta: Angle
+    | gamma: Angle {
   cube       | :cubic        | 1.0    | 1.0   | 1.0    | 90.0 | 90.0  | 90.0
   zircon     | :tetragonal   | 6.607  | 6.607 | 5.982  | 90.0 | 90.0  | 90.0
   anatase    | :tetragonal   | 3.785  | 3.785 | 9.514  | 90.0 | 90.0  | 90.0
@@ -26,15 +27,44 @@ pub table Lattice | system: System | a: F64 | b: F64 | c: F64 | alpha: F64 | bet
   kyanite    | :triclinic    | 7.13   | 7.85  | 5.57   | 90.0 | 101.1 | 106.0
 }
 
+fn Listed.cell(self) -> Cell {
+  Cell { a: @a, b: @b, c: @c, alpha: @alpha, beta: @beta, gamma: @gamma }
+}
+
+pub type Lattice = listed(Listed) | own(OwnCell)
+
+pub fn Lattice.system(self) -> System {
+  match self {
+    :listed(mineral) => mineral.system
+    :own(given) => given.system
+  }
+}
+
+pub fn Lattice.cell(self) -> Cell {
+  match self {
+    :listed(mineral) => mineral.cell()
+    :own(given) => given.cell
+  }
+}
+
+// A rounding error could tip a net into another layout, so someone's own cells get the very same
+// lengths here if they have the same ratios.
+fn Lattice.lengths(self) -> V3 {
+  given = @cell()
+  if self is :listed(_) { return vec3(F64(given.a), F64(given.b), F64(given.c)) }
+  vec3(F64(given.a.units) / F64(given.c.units), F64(given.b.units) / F64(given.c.units), 1.0)
+}
+
 // The columns are the three axes, with c upright. They're scaled so that a cell's volume is 1,
 // which makes a layer about as thick in one mineral as in another.
 pub fn Lattice.axes(self) -> Mat3<F64> {
-  (alpha, beta, gamma) = (@alpha.to_radians(), @beta.to_radians(), @gamma.to_radians())
+  (given, lengths) = (@cell(), @lengths())
+  (alpha, beta, gamma) = (radians(given.alpha), radians(given.beta), radians(given.gamma))
   lean = (gamma.cos() - alpha.cos() * beta.cos()) / beta.sin()
   axes = Mat3 {
-    x: vec3(beta.sin(), 0.0, beta.cos()) * @a,
-    y: vec3(lean, (alpha.sin().powi(2) - lean.powi(2)).sqrt(), alpha.cos()) * @b,
-    z: vec3(0.0, 0.0, @c),
+    x: vec3(beta.sin(), 0.0, beta.cos()) * lengths.x,
+    y: vec3(lean, (alpha.sin().powi(2) - lean.powi(2)).sqrt(), alpha.cos()) * lengths.y,
+    z: vec3(0.0, 0.0, lengths.z),
   }
 
   axes / axes.determinant().cbrt()

@@ -1,6 +1,6 @@
 // All that someone has chosen about a crystal, and the changes that they can make to it.
 import ./family { Family, Layers }
-import ./lattice { Lattice }
+import ./lattice { Lattice, Listed }
 import ./miller { Miller }
 import ./solid { Solid }
 import ./symmetry { Symmetry, System }
@@ -23,7 +23,7 @@ pub type Recipe {
   pub tint: Tint,
 }
   // Axes from another system would stretch related faces into different shapes.
-  claim @axes.system == @symmetry.system
+  claim @axes.system() == @symmetry.system
   claim @families.size <= most_families
   // The cut relies on this. One plane under two names would make a face twice, and break its check.
   claim every it in @families { is_allowed(it.facing) }
@@ -35,7 +35,7 @@ spec fn is_allowed(facing: Miller) -> Bool {
     and facing.l.abs() <= 9
 }
 
-table usual_axes(system: System) -> Lattice {
+table usual_axes(system: System) -> Listed {
   :cubic        => :cube
   :tetragonal   => :zircon
   :hexagonal    => :beryl
@@ -46,7 +46,7 @@ table usual_axes(system: System) -> Lattice {
 }
 
 pub fn Recipe.new(symmetry: Symmetry, tint: Tint) -> Recipe {
-  Recipe { symmetry, axes: usual_axes(symmetry.system), families: [], tint }
+  Recipe { symmetry, axes: :listed(usual_axes(symmetry.system)), families: [], tint }
 }
 
 // Returns none unless the page's own controls would allow all of this.
@@ -56,7 +56,7 @@ pub fn Recipe.checked(
   tint: Tint,
   families: [Family],
 ) -> Recipe? {
-  if axes.system != symmetry.system or families.size > most_families { return none }
+  if axes.system() != symmetry.system or families.size > most_families { return none }
   bare = Recipe { symmetry, axes, families: [], tint }
   for it in families {
     if is_steep(it.facing) or it.facing.reduced() != it.facing { return none }
@@ -119,13 +119,18 @@ pub fn Recipe.set_layers(edit self, position: Int, layers: Int) {
 }
 
 pub fn Recipe.set_symmetry(edit self, symmetry: Symmetry) {
-  axes = if symmetry.system == @axes.system { @axes } else { usual_axes(symmetry.system) }
+  axes = if symmetry.system == @axes.system() {
+    @axes
+  } else {
+    :listed(usual_axes(symmetry.system))
+  }
+
   self = @moved_to(Recipe { symmetry, axes, families: [], tint: @tint })
 }
 
 // Axes from another system are ignored.
 pub fn Recipe.set_axes(edit self, axes: Lattice) {
-  if axes.system == @axes.system { self = @moved_to(Recipe { ..self, axes, families: [] }) }
+  if axes.system() == @axes.system() { self = @moved_to(Recipe { ..self, axes, families: [] }) }
 }
 
 // Layers are thicker on some axes than on others, so each family keeps its distance instead.

@@ -1,5 +1,6 @@
 import random
 import ./code
+import ./samples { any_axes, closed_recipe, typed_axes }
 import ./specimens
 
 fn cut_cube() -> Recipe {
@@ -67,7 +68,9 @@ test "whatever the controls make of a crystal can be cut, and its link reads bac
         made.set_layers(position, made.layers_at(made.families[position].facing, distance))
       :remove if position < made.families.size => made.remove(position)
       :set_symmetry => made.set_symmetry(Symmetry.all[rng.below(Symmetry.all.size)])
-      :set_axes => made.set_axes(Lattice.all[rng.below(Lattice.all.size)])
+      :set_axes => made.set_axes(
+        any_axes([made.symmetry.system, System.all[rng.below(7)]][rng.below(2)], edit rng)
+      )
       else => for _ in 0..3 {
         indices = List.filled_by(3, _ => rng.below(2 * reach + 1) - reach)
         made.add(Miller(indices[0], indices[1], indices[2]), distance) catch _ { continue }
@@ -78,4 +81,42 @@ test "whatever the controls make of a crystal can be cut, and its link reads bac
     model = made.cut() else continue
     expect model.corners.size - model.edges.size + model.faces.size == 2
   }
+}
+
+test "on other axes, each family is at the layer that's nearest to where it was" (
+  group: Symmetry,
+  seed: u32,
+) {
+  before = closed_recipe(group, seed) else return
+  var rng = random.new(Int(seed) + 1), made = copy before
+  axes = any_axes(group.system, edit rng)
+  made.set_axes(axes)
+  expect made.axes == axes and made.families.size == before.families.size
+  for i, it in before.families {
+    was = before.distance(it.facing, it.layers)
+    (least, most) = made.range(it.facing)
+    miss = (made.distance(it.facing, made.families[i].layers) - was).abs()
+    expect made.families[i].facing == it.facing
+    for layers in least..=most {
+      expect miss <= (made.distance(it.facing, layers) - was).abs() + 1e-12
+    }
+  }
+}
+
+// A search of the angles found no thinner layers than these.
+test "the thinnest layers that any axes give still reach the end of a slider" {
+  var made = Recipe(:ci, :red)
+  made.set_axes(typed_axes(:triclinic, "1 8 8 94 123.7 128.58"))
+  made.add(Miller(9, 9, 8), farthest)
+  expect 9850 < made.families[0].layers < 9999
+}
+
+test "another class keeps someone's own axes, and another system takes its usual ones" (
+  group: Symmetry,
+) {
+  var made = Recipe(:d3, :red)
+  own = typed_axes(:trigonal, "4.759 12.991")
+  made.set_axes(own)
+  made.set_symmetry(group)
+  expect made.axes == if group.system == :trigonal { own } else { Recipe(group, :red).axes }
 }

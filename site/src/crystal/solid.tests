@@ -1,5 +1,6 @@
 import random
 import extra/space { Mat3 }
+import ./lattice { Listed }
 import ./miller { Miller }
 import ./samples { Sample, cut_cube, sample }
 
@@ -21,19 +22,20 @@ test "a cube loses its corners and becomes an octahedron, changing at exactly th
 }
 
 test "faces that leave a side open make no solid" {
-  expect cut(:oh, :cube, []) is none
-  expect cut(:d6h, :beryl, [family_of(1, 0, 0, 60)]) is none
-  expect cut(:c4v, :zircon, [family_of(1, 0, 1, 60)]) is none
-  expect cut(:c4v, :zircon, [family_of(1, 0, 1, 60), family_of(0, 0, -1, 9)]).map(counts)
+  expect cut(:oh, :listed(:cube), []) is none
+  expect cut(:d6h, :listed(:beryl), [family_of(1, 0, 0, 60)]) is none
+  expect cut(:c4v, :listed(:zircon), [family_of(1, 0, 1, 60)]) is none
+  expect cut(:c4v, :listed(:zircon), [family_of(1, 0, 1, 60), family_of(0, 0, -1, 9)]).map(counts)
     == (5, 8, 5)
 }
 
 test "a family that's given twice makes its faces once" {
-  expect cut(:oh, :cube, [family_of(1, 0, 0, 60), family_of(0, 1, 0, 60)]).map(counts) == (8, 12, 6)
+  expect cut(:oh, :listed(:cube), [family_of(1, 0, 0, 60), family_of(0, 1, 0, 60)]).map(counts)
+    == (8, 12, 6)
 }
 
 test "the steepest faces at the most layers still close" {
-  expect cut(:d6h, :beryl, [family_of(9, 8, 1, 9999)]).map(counts) == (14, 36, 24)
+  expect cut(:d6h, :listed(:beryl), [family_of(9, 8, 1, 9999)]).map(counts) == (14, 36, 24)
 }
 
 // Every plane, as a unit normal and a distance.
@@ -144,8 +146,8 @@ fn expect_counts_agree(group: Symmetry, choice: Int) {
     families.push(Family { facing, layers })
   }
 
-  axes = Lattice.all.first_where(it => it.system == group.system) else panic("a system has axes")
-  given = Sample { symmetry: group, axes, families }
+  listed = Listed.all.first_where(it => it.system == group.system) else panic("a system has axes")
+  given = Sample { symmetry: group, axes: :listed(listed), families }
   planes = planes_of(given)
   expect given.cut().map(counts) == if model_is_open(planes) { none } else { model_counts(planes) }
 }

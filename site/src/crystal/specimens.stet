@@ -1,5 +1,5 @@
 // The minerals that the cabinet comes with.
-import ./lattice { Lattice }
+import ./lattice { Listed }
 import ./miller { Miller }
 import ./recipe { Recipe }
 import ./symmetry { Symmetry }
@@ -8,14 +8,9 @@ import ./tint { Tint }
 pub data Specimen { key name: Text, note: Text, recipe: Recipe }
 
 // Each family is h, k, l and a distance.
-fn grown(
-  symmetry: Symmetry,
-  axes: Lattice,
-  tint: Tint,
-  families: [(Int, Int, Int, F64)],
-) -> Recipe {
+fn grown(symmetry: Symmetry, axes: Listed, tint: Tint, families: [(Int, Int, Int, F64)]) -> Recipe {
   var made = Recipe(symmetry, tint)
-  made.set_axes(axes)
+  made.set_axes(:listed(axes))
   for (h, k, l, distance) in families {
     made.add(Miller(h, k, l), distance) catch _ { panic("a specimen's families are all different") }
   }

@@ -1,5 +1,7 @@
 import extra/space
 import ../crystal/code
+import ../crystal/family { Family }
+import ../crystal/miller { Miller }
 import ../crystal/samples { cut_cube, sample }
 import ../crystal/specimens
 import ../crystal/symmetry { Symmetry }
@@ -67,7 +69,11 @@ test "each number is on one tab, and on the other face of that tab's edge" (
 }
 
 test "a number on a tiny square belongs to just one of its sides" {
-  expect_numbers_paired(sample(:c4, 3732162576, 4).cut() else panic("this one is closed"), 30)
+  families = [(2, -1, 2, 379), (0, 0, -1, 137), (0, -3, -2, 282), (-3, -1, -3, 562)].map(it => {
+    Family { facing: Miller(it.0, it.1, it.2), layers: it.3 }
+  })
+
+  expect_numbers_paired(solid.cut(:c4, :listed(:zircon), families) else panic("it's closed"), 30)
 }
 
 fn expect_numbers_paired(model: Solid, size: ModelSize) {

@@ -1,7 +1,7 @@
 // The controls for the crystal's symmetry, axes and color.
 import ../bench
 import ../crystal/forms
-import ../crystal/lattice { Lattice }
+import ../crystal/lattice { Listed }
 import ../crystal/symmetry { Symmetry, System }
 import ../crystal/tint { Tint }
 
@@ -26,11 +26,11 @@ pub view SymmetryPanel() {
       <label>
         "Axes"
         <select
-          value={bench.crystal.axes}
+          value={if bench.crystal.axes is :listed(mineral) { some(mineral) } else { none }}
           disabled={system == :cubic}
-          on.change={bench.change(it => it.set_axes(value))}
+          on.change={bench.change(it => it.set_axes(:listed(value else return)))}
         >
-          for choice in Lattice.all if choice.system == system {
+          for choice in Listed.all if choice.system == system {
             <option value={choice.name}>
               if choice == :cube { "All equal" } else { "Of {choice.name}" }
             </option>
