@@ -4,6 +4,7 @@ import ../crystal/forms
 import ../crystal/lattice { Listed }
 import ../crystal/symmetry { Symmetry, System }
 import ../crystal/tint { Tint }
+import ./own_axes { OwnAxes }
 
 // A system starts with its highest symmetry, which is listed first.
 fn choose_system(system: System) {
@@ -12,6 +13,22 @@ fn choose_system(system: System) {
 }
 
 pub view SymmetryPanel() {
+  // Choosing "My own" only shows its fields. The crystal waits until they're applied.
+  var wants_own = false
+  live axes_choice: Text =
+    if not @wants_own and bench.crystal.axes is :listed(mineral) { mineral.name } else { "own" }
+
+  task follow_axes {
+    restart on bench.crystal.axes
+
+    @wants_own = false
+  }
+
+  fn choose_axes(choice: Str) {
+    @wants_own = choice == "own"
+    if Listed.from_name(choice) is some(mineral) { bench.change(it => it.set_axes(:listed(mineral))) }
+  }
+
   system = bench.crystal.symmetry.system
 
   <section class="stack" aria-label="Symmetry">
@@ -25,18 +42,18 @@ pub view SymmetryPanel() {
       </label>
       <label>
         "Axes"
-        <select
-          value={if bench.crystal.axes is :listed(mineral) { some(mineral) } else { none }}
-          disabled={system == :cubic}
-          on.change={bench.change(it => it.set_axes(:listed(value else return)))}
-        >
+        <select value={@axes_choice} disabled={system == :cubic} on.change={choose_axes(value)}>
           for choice in Listed.all if choice.system == system {
             <option value={choice.name}>
               if choice == :cube { "All equal" } else { "Of {choice.name}" }
             </option>
           }
+          if system != :cubic { <option value="own">"My own"</option> }
         </select>
       </label>
+      if @axes_choice == "own" {
+        <div class="both-columns"><OwnAxes key={system} system={system}/></div>
+      }
       <label class="both-columns">
         "Class"
         <select
