@@ -4,8 +4,8 @@ header, .settings { display: flex; align-items: center; justify-content: space-b
 .settings [type=range] { flex: 1; min-width: 0 }
 .settings label { color: inherit; font: inherit; white-space: nowrap }
 .size { min-width: 9rem; text-align: end; font-variant-numeric: tabular-nums }
-.preview { flex: none; box-shadow: 0 6px 22px #0009 }
-/* The zoom buttons go below the sheet, where they hide neither the ruler nor the net. */
-.preview :global(.zoomable-buttons) { position: static; justify-content: end; padding: 0.3rem; border-top: 1px solid var(--border) }
+/* The zoom buttons have a strip below the sheet, where they hide neither the ruler nor the net. */
+.preview { flex: none; padding-bottom: 3.75rem; background: #e9e5de; box-shadow: 0 6px 22px #0009 }
+@media (pointer: fine) { .preview { padding-bottom: 3rem } }
 .pager { display: flex; align-items: center; justify-content: center; gap: 0.75rem }
 .fiddly { color: var(--brass) }

@@ -1,4 +1,4 @@
-import test_tabs { BrowserTab, css, open_tab }
+import test_tabs { BrowserTab, css, open_blank_tab, open_tab }
 
 with test_tabs
 
@@ -172,9 +172,12 @@ test "a tab's number and its partner are in different places" {
 }
 
 test "the zoom buttons cover neither the ruler nor any other part of the sheet" {
-  tab = open_tab("/")
+  tab = open_blank_tab()
   (width, height) = each((360, 740), (1280, 800))
+  if width == 360 { tab.add_touch_screen() }
+  tab.visit("/")
   tab.resize(width, height)
+  expect tab.bounding_box("Zoom in").overlaps(tab.bounding_box(css(".preview")))
   for part in [".preview .ruler", ".preview .sheet-of-paper"] {
     for button in ["Zoom in", "Zoom out", "Show all"] {
       expect not tab.bounding_box(button).overlaps(tab.bounding_box(css(part)))
