@@ -26,21 +26,23 @@ const tips: List<(F64, F64)> = [
 ]
 
 // `worth` is 1 for a tab that's deep enough and has two readable numbers, and less by however much
-// it falls short.
-pub type Choice { shape: Polygon, worth: F64 }
+// it falls short. `useful_depth` is as much of its depth as counts toward that.
+pub type Choice { shape: Polygon, worth: F64, useful_depth: F64 }
 
 // Returns the tabs that could go under one side of `mate`, with the roomiest first. Their number is
 // `ems` wide, and `mate` has room for it in type of `type_on_mate`.
 pub fn choices(mate: Polygon, side: Int, ems: F64, type_on_mate: F64) -> List<Choice> {
   length = mate.length(side)
   tapered = tapers_for(length).map(taper => under(mate, side, taper))
-  if length < hopeless_edge { return tapered.map(shape => Choice { shape, worth: 0.0 }) }
+  if length < hopeless_edge {
+    return tapered.map(shape => Choice { shape, worth: 0.0, useful_depth: 0.0 })
+  }
 
   (tapered + shallow(mate, side)).map(shape => {
-    worth = min(depth(shape.points) / full_depth, 1.0)
-      * min(lettering.on_tab(shape, ems).size / least_type, 1.0)
+    useful_depth = min(depth(shape.points), full_depth)
+    worth = useful_depth / full_depth * min(lettering.on_tab(shape, ems).size / least_type, 1.0)
       * min(type_on_mate / least_type, 1.0)
-    Choice { shape, worth }
+    Choice { shape, worth, useful_depth }
   })
 }
 
@@ -54,12 +56,23 @@ pub fn best(on_left: [Choice], on_right: [Choice]) -> Tabs {
   var most = 0.0
   for it in on_left { most = max(most, it.worth) }
   for it in on_right { most = max(most, it.worth) }
-  Tabs { on_left: worth_about(most, on_left), on_right: worth_about(most, on_right) }
+
+  // A shallower tab with a larger number can be worth as much, and then the deeper one wins.
+  var needed = 0.0
+  for it in on_left + on_right {
+    if it.is_as_good(most, 0.0) { needed = max(needed, it.useful_depth) }
+  }
+
+  Tabs { on_left: as_good(on_left, most, needed), on_right: as_good(on_right, most, needed) }
 }
 
-// Tabs that are equally good can differ by a rounding error.
-fn worth_about(most: F64, all: [Choice]) -> List<Polygon> {
-  all.filter_map(it => if it.worth >= 0.9999 * most { it.shape } else { none })
+// Tabs that are equally good can differ by a rounding error, and by less than can be printed.
+fn Choice.is_as_good(self, worth: F64, useful_depth: F64) -> Bool {
+  @worth >= 0.9999 * worth and @useful_depth >= useful_depth - 0.01
+}
+
+fn as_good(all: [Choice], worth: F64, useful_depth: F64) -> List<Polygon> {
+  all.filter_map(it => if it.is_as_good(worth, useful_depth) { it.shape } else { none })
 }
 
 // How far a tab reaches, square from the fold between its first two points.

@@ -1,4 +1,6 @@
-import ../crystal/samples { cut_cube, sample }
+import ../crystal/family { Family }
+import ../crystal/miller { Miller }
+import ../crystal/samples { cut_cube, sample, typed_axes }
 import ../crystal/symmetry { Symmetry }
 import ./gauges { shared_area }
 import ./stencil { ModelSize }
@@ -90,7 +92,19 @@ test "how far a tab falls short doesn't depend on how the net is laid out" (
   seed: u32,
   size: ModelSize,
 ) {
-  model = sample(group, seed, 6).cut() else return
+  expect_same_depths(sample(group, seed, 6).cut() else return, size)
+}
+
+test "nor does it where a shallower tab makes up for that by a larger number" {
+  families = [(-2, -1, 1, 3), (0, 1, 2, 4), (-1, 0, 2, 4), (-1, 2, -2, 4), (-1, -1, -2, 4)].map(
+    it => { Family { facing: Miller(it.0, it.1, it.2), layers: it.3 } }
+  )
+
+  axes = typed_axes(:hexagonal, "15.3576 55.2896")
+  expect_same_depths(solid.cut(:d6, axes, families) else panic("it's closed"), 30)
+}
+
+fn expect_same_depths(model: Solid, size: ModelSize) {
   stencils = Stencils(model, size)
   one_way = depths(unfold(model, stencils, 0, :longest))
   for edge, depth in depths(unfold(model, stencils, model.faces.size - 1, :nearest)) {
