@@ -16,7 +16,14 @@
 
 .tools { display: flex; gap: 0.25rem; margin-left: auto }
 
-.bench { display: grid; grid-template: minmax(0, 1fr) / 21.5rem minmax(0, 1fr) clamp(20rem, 29vw, 36rem) }
+.bench {
+  display: grid;
+  grid-template: "controls stage angles paper" minmax(0, 1fr) / clamp(20rem, 23vw, 21.5rem) minmax(0, 1fr) clamp(18.5rem, 21vw, 22rem) clamp(18rem, 42vw - 17rem, 36rem);
+}
+.controls { grid-area: controls }
+.stage { grid-area: stage }
+.angles { grid-area: angles; border-right: 1px solid var(--border) }
+.paper { grid-area: paper }
 
 .drawer {
   position: relative;
@@ -32,15 +39,20 @@
 .step { margin: 0; color: var(--brass); font: 400 1.25rem var(--font-heading) }
 .hint { margin: 0; color: var(--muted-foreground); font-size: 0.82rem; line-height: 1.4 }
 
+@media screen and (width < 78rem) {
+  .bench { grid-template: "controls stage angles" minmax(0, 1fr) "controls stage paper" minmax(0, 1fr) / 21.5rem minmax(0, 1fr) 22rem }
+  .angles { border-right: 0; border-bottom: 1px solid var(--border) }
+}
+
 @media screen and (width < 70rem) {
   .cabinet { display: block; height: auto; min-height: 100dvh }
   .masthead p { display: none }
-  .bench { grid-template: minmax(36rem, auto) auto / 20rem minmax(0, 1fr) }
+  .bench { grid-template: "controls stage" minmax(36rem, auto) "angles stage" auto "paper paper" auto / 20rem minmax(0, 1fr) }
   .drawer { overflow: visible }
   .stage { position: sticky; top: 0; max-height: 100dvh }
   /* The paper slides over the stage, and mustn't hide the keyboard's focus. */
   .stage:has(:focus-visible) { z-index: 3 }
-  .paper { grid-column: 1 / -1; padding-inline: max(1.25rem, 50% - 18rem) }
+  .paper { padding-inline: max(1.25rem, 50% - 18rem) }
 }
 
 /* On a phone, the crystal stays in sight while its sliders scroll under it. */
@@ -60,6 +72,7 @@
 @media screen and (width < 44rem) and (height < 30rem) {
   .stage { position: static }
   .controls * { scroll-margin-top: 0 }
+  .angles { --stage-height: 0px }
 }
 
 @page { margin: 10mm }

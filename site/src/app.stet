@@ -2,6 +2,7 @@ import widgets/shortcuts
 import widgets/toasts
 import widgets/tooltips
 import ./bench
+import ./views/angle_table { AngleTable }
 import ./views/families { Families }
 import ./views/gem { Sheen }
 import ./views/masthead { Masthead }
@@ -33,6 +34,7 @@ view Page() {
     <main class="bench">
       <div class="drawer controls"><SymmetryPanel/><Families/><TintPicker/></div>
       <Stage/>
+      <AngleTable/>
       <PaperPanel/>
     </main>
     <Printout/>

@@ -19,13 +19,14 @@ pub fn glyphs(symbol: Str) -> List<Glyph> {
 expect glyphs("1-10").map(it => it.is_barred) == [false, true, false]
 expect glyphs("-11 1").map(it => it.is_barred) == [true, true, false, false]
 
-pub view Indices(symbol: Str) {
+// A family's indices go in braces, and a single face's in parentheses.
+pub view Indices(symbol: Str, is_face: Bool = false) {
   <span class="indices" role="img" aria-label={symbol}>
-    "\{"
+    if is_face { "(" } else { "\{" }
     for i, glyph in glyphs(symbol) key i {
       <span class.barred={glyph.is_barred}>{glyph.text}</span>
     }
-    "}"
+    if is_face { ")" } else { "}" }
   </span>
 }
 

@@ -2,7 +2,7 @@
 header, .settings { display: flex; align-items: center; justify-content: space-between; gap: 0.75rem }
 .settings { color: var(--muted-foreground); font-size: 0.85rem }
 .settings [type=range] { flex: 1; min-width: 0 }
-.settings label { color: inherit; font: inherit; white-space: nowrap }
+.settings label { flex: none; color: inherit; font: inherit; white-space: nowrap }
 .size { min-width: 9rem; text-align: end; font-variant-numeric: tabular-nums }
 /* The zoom buttons have a strip below the sheet, where they hide neither the ruler nor the net. */
 .preview { flex: none; padding-bottom: 3.75rem; background: #e9e5de; box-shadow: 0 6px 22px #0009 }

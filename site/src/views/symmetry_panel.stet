@@ -15,8 +15,11 @@ fn choose_system(system: System) {
 pub view SymmetryPanel() {
   // Choosing "My own" only shows its fields. The crystal waits until they're applied.
   var wants_own = false
-  live axes_choice: Text =
-    if not @wants_own and bench.crystal.axes is :listed(mineral) { mineral.name } else { "own" }
+  live axes_choice: Text = if not @wants_own and bench.crystal.axes is :listed(mineral) {
+    mineral.name
+  } else {
+    "own"
+  }
 
   task follow_axes {
     restart on bench.crystal.axes
@@ -26,7 +29,9 @@ pub view SymmetryPanel() {
 
   fn choose_axes(choice: Str) {
     @wants_own = choice == "own"
-    if Listed.from_name(choice) is some(mineral) { bench.change(it => it.set_axes(:listed(mineral))) }
+    if Listed.from_name(choice) is some(mineral) {
+      bench.change(it => it.set_axes(:listed(mineral)))
+    }
   }
 
   system = bench.crystal.symmetry.system

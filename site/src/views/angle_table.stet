@@ -1,0 +1,100 @@
+// The table of the angles between faces that share an edge.
+import fields
+import extra/data_table
+import ../bench
+import ../crystal/angles
+import ../crystal/forms
+import ../crystal/recipe { Recipe }
+import ../crystal/solid { Solid }
+import ./notation { Indices }
+
+data Form { name: Text, symbol: Text }
+
+// A row as it's written. `other` is none where a family meets itself.
+data Entry {
+  id: Text,
+  form: Form,
+  other: Form?,
+  faces: List<Text>,
+  normals: Text,
+  inside: Text,
+  edges: Int,
+}
+
+Entry is fields.Fields
+
+fn entry_for(row: angles.Row, crystal: Recipe, model: Solid) -> Entry {
+  angles.Meeting { earlier, later, minutes } = row.meeting
+  (one, other) = row.example(model)
+  Entry {
+    id: "{earlier}-{later}-{minutes}",
+    form: form_of(crystal, earlier),
+    other: if later == earlier { none } else { form_of(crystal, later) },
+    faces: [one, other].map(it => forms.symbol(crystal.symmetry.system, it)),
+    normals: angles.write(minutes),
+    inside: angles.write(row.meeting.inside_minutes()),
+    edges: row.edges.size,
+  }
+}
+
+fn form_of(crystal: Recipe, position: Int) -> Form {
+  facing = crystal.families[position].facing
+  Form {
+    name: forms.name(crystal.symmetry, facing),
+    symbol: forms.symbol(crystal.symmetry.system, facing),
+  }
+}
+
+pub view AngleTable() {
+  live entries = bench.model.map(
+    model => bench.angle_rows.map(row => entry_for(row, bench.crystal, model))
+  ) else []
+  live columns = [
+    data_table.column("form", "Families", has_data: false),
+    data_table.column("faces", "Faces", sortable: false),
+    data_table.column("normals", "Between normals", sortable: false, numeric: true),
+    data_table.column("inside", "Inside", sortable: false, numeric: true),
+    data_table.column("edges", "Edges", sortable: false),
+  ]
+
+  live table = data_table.table(@entries, it => it.id, @columns, is_paged: false)
+
+  <section class="drawer angles" aria-label="Angles">
+    <h2 class="step">"Measure its angles"</h2>
+    <data_table.Table class="angle-table" table={@table} label="Angles between faces" cards={false}>
+      // There are a few dozen rows at most, so all are drawn, and the Tab key finds each.
+      view body() {
+        <tbody>
+          for i, row in @table.page key row.id {
+            <data_table.TableRow table={@table} index={i} row={row} cell={Cell}/>
+          }
+        </tbody>
+      }
+    </data_table.Table>
+    if bench.model is none {
+      <p class="hint">"The angles will be here once the faces close."</p>
+    }
+  </section>
+}
+
+view Cell(entry: Entry, field: Text) {
+  match field {
+    "form" => {
+      <span class="form">
+        "{forms.capitalized(entry.form.name)} " <Indices symbol={entry.form.symbol}/>
+      </span> " "
+      if entry.other is some(other) {
+        <span class="form">"with {other.name} " <Indices symbol={other.symbol}/></span>
+      } else {
+        <span class="form">"with itself"</span>
+      }
+    }
+    "faces" => {
+      <Indices symbol={entry.faces[0]} is_face={true}/> " "
+      <Indices symbol={entry.faces[1]} is_face={true}/>
+    }
+    "normals" => "{entry.normals}"
+    "inside" => "{entry.inside}"
+    else => "{entry.edges}"
+  }
+}
