@@ -4,6 +4,7 @@
 
 :root {
   --brass: #e3c283;
+  --picked: #ffd95e;
   --radius: 6px;
   --font-heading: "Iowan Old Style", "Palatino Linotype", Palatino, Georgia, "Liberation Serif", serif;
 }

@@ -1,7 +1,6 @@
 // The crystal that's being worked on, and its history.
 import router
 import extra/undo
-import ./crystal/angles
 import ./crystal/code
 import ./crystal/recipe { Recipe }
 import ./crystal/specimens
@@ -9,7 +8,6 @@ import ./crystal/sweep { Sweep }
 
 pub var crystal: Recipe = code.parse(router.query("crystal") else "") else specimens.all[0].recipe
 pub live model = @crystal.cut()
-pub live angle_rows = @model.map(angles.rows) else []
 
 // The family that the pointer is resting on.
 pub var picked: Int? = none

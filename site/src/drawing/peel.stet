@@ -34,7 +34,7 @@ pub fn panes(model: Solid, pattern: Net, eye: Camera, amount: F64) -> List<Pane>
   scale = picture.scale_for(points.map(point => point - middle))
   opened.sorted_by(leaf => leaf.center().z).map(leaf => {
     flat = leaf.points.map(point => picture.flatten(point - middle, scale))
-    Pane(model.faces[leaf.face].facet, flat, leaf.normal)
+    Pane(model.faces[leaf.face], flat, leaf.normal)
   })
 }
 

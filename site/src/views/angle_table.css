@@ -19,6 +19,8 @@
 .angle-table :global(thead tr) { align-items: end }
 .angle-table :global(th:first-child) { position: absolute; top: 0.35rem }
 .angle-table :global(td:nth-child(2) .indices) { color: var(--muted-foreground); letter-spacing: 0 }
+.angle-table :global(tbody tr) { outline-offset: -2px; cursor: default }
+.angle-table :global(tr.picked) { background: var(--accent); box-shadow: 3px 0 var(--picked) inset }
 .form { display: inline-block; font: 0.9rem/1.3 var(--font-heading) }
 .hint { padding: 0.5rem 1.25rem 1rem }
 

@@ -2,17 +2,18 @@
 import fields
 import extra/data_table
 import ../bench
-import ../crystal/angles
+import ../crystal/angles { Meeting }
 import ../crystal/forms
 import ../crystal/recipe { Recipe }
 import ../crystal/solid { Solid }
+import ../goniometer
 import ./notation { Indices }
 
 data Form { name: Text, symbol: Text }
 
 // A row as it's written. `other` is none where a family meets itself.
 data Entry {
-  id: Text,
+  meeting: Meeting,
   form: Form,
   other: Form?,
   faces: List<Text>,
@@ -24,10 +25,10 @@ data Entry {
 Entry is fields.Fields
 
 fn entry_for(row: angles.Row, crystal: Recipe, model: Solid) -> Entry {
-  angles.Meeting { earlier, later, minutes } = row.meeting
+  Meeting { earlier, later, minutes } = row.meeting
   (one, other) = row.example(model)
   Entry {
-    id: "{earlier}-{later}-{minutes}",
+    meeting: row.meeting,
     form: form_of(crystal, earlier),
     other: if later == earlier { none } else { form_of(crystal, later) },
     faces: [one, other].map(it => forms.symbol(crystal.symmetry.system, it)),
@@ -35,6 +36,10 @@ fn entry_for(row: angles.Row, crystal: Recipe, model: Solid) -> Entry {
     inside: angles.write(row.meeting.inside_minutes()),
     edges: row.edges.size,
   }
+}
+
+fn id_of(entry: Entry) -> Text {
+  "{entry.meeting.earlier}-{entry.meeting.later}-{entry.meeting.minutes}"
 }
 
 fn form_of(crystal: Recipe, position: Int) -> Form {
@@ -47,7 +52,7 @@ fn form_of(crystal: Recipe, position: Int) -> Form {
 
 pub view AngleTable() {
   live entries = bench.model.map(
-    model => bench.angle_rows.map(row => entry_for(row, bench.crystal, model))
+    model => goniometer.rows.map(row => entry_for(row, bench.crystal, model))
   ) else []
   live columns = [
     data_table.column("form", "Families", has_data: false),
@@ -57,7 +62,7 @@ pub view AngleTable() {
     data_table.column("edges", "Edges", sortable: false),
   ]
 
-  live table = data_table.table(@entries, it => it.id, @columns, is_paged: false)
+  live table = data_table.table(@entries, id_of, @columns, is_paged: false)
 
   <section class="drawer angles" aria-label="Angles">
     <h2 class="step">"Measure its angles"</h2>
@@ -66,7 +71,20 @@ pub view AngleTable() {
       view body() {
         <tbody>
           for i, row in @table.page key row.id {
-            <data_table.TableRow table={@table} index={i} row={row} cell={Cell}/>
+            meeting = row.record.meeting
+            // Scrolling sends a pointerenter, which would take the pick from the Tab key.
+            <data_table.TableRow
+              table={@table}
+              index={i}
+              row={row}
+              cell={Cell}
+              class.picked={goniometer.picked == meeting}
+              tabindex="0"
+              on.pointermove={goniometer.point_at(meeting)}
+              on.pointerleave={goniometer.point_at(none)}
+              on.focus={goniometer.choose(meeting)}
+              on.blur={goniometer.choose(none)}
+            />
           }
         </tbody>
       }

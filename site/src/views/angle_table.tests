@@ -1,4 +1,8 @@
-import test_tabs { BrowserTab, css, open_tab }
+import test_tabs { BrowserTab, css, open_blank_tab, open_tab, wait }
+import ../crystal/specimens
+import ../drawing/camera { Camera }
+import ../drawing/picture { Picture }
+import ./reading { expect_points, strokes_of }
 
 with test_tabs
 
@@ -65,4 +69,102 @@ test "a crystal with many rows has every one of them" {
   tab = open_tab("/?crystal=t.cube.aqua.{families}")
   expect figures(tab).size > 20
   expect "{column(tab, 5).filter_map(it => it.to_int()).sum()}" == tab.texts(css(".euler b"))[1]
+}
+
+fn row(number: Int) -> Text { css(".angles tbody tr:nth-child({number})") }
+
+fn picked_count(tab: BrowserTab) -> Int {
+  if tab.count(css(".specimen .picked-seen")) == 0 { return 0 }
+  ["seen", "hidden"].sum(it => strokes_of(tab, ".specimen .picked-{it}").size / 2)
+}
+
+type Way = pointer | finger | keys
+
+test "the row of quartz's two rhombohedra picks out just their edges, with the hidden ones dashed" {
+  way = each(Way.pointer, Way.finger, Way.keys)
+  tab = open_blank_tab()
+  tab.set_reduced_motion(true)
+  if way == :finger { tab.add_touch_screen() }
+  tab.visit("/")
+  tab.click("Quartz")
+  match way {
+    :pointer => tab.hover(row(9))
+    :finger => tab.tap(row(9))
+    :keys => tab.press_in(row(8), "tab")
+  }
+
+  model = specimens.all[4].recipe.cut() else panic("quartz is closed")
+  scale = picture.scale_for(model.corners)
+  between = model.edges.filter(
+    it => [it.left, it.right].map(face => model.faces[face].facet.family) == [1, 2]
+  )
+  for (kind, is_seen) in [("seen", true), ("hidden", false)] {
+    wanted = between.filter(
+      it => [it.left, it.right].any(face => Camera {}.see(model.faces[face].normal).z > 0.0)
+        == is_seen
+    )
+    ends = wanted
+      .flat_map(it => [it.from, it.to])
+      .map(it => picture.flatten(Camera {}.see(model.corners[it]), scale))
+    expect not ends.is_empty()
+    expect_points(strokes_of(tab, ".specimen .picked-{kind}"), ends)
+    expect (tab.attribute(css(".specimen .picked-{kind}"), "stroke-dasharray") is none) == is_seen
+  }
+
+  expect picked_count(tab) == 12 and tab.texts(css(".angles .picked td:nth-child(3)")) == ["46°16′"]
+  if way == :finger { tab.tap(css("h1")) } else { tab.click(css("h1")) }
+  expect picked_count(tab) == 0 and tab.count(css(".angles .picked")) == 0
+}
+
+test "the pointer and the focus each take the pick, and the focus has it back when the pointer leaves" {
+  tab = open_tab("/")
+  tab.hover(row(1))
+  expect picked_count(tab) == 12
+  tab.focus(row(2))
+  expect picked_count(tab) == 24
+  tab.hover(css("h1"))
+  tab.hover(row(1))
+  expect picked_count(tab) == 12
+  tab.hover(css("h1"))
+  expect picked_count(tab) == 24
+}
+
+test "a row that goes while it's picked doesn't come back picked" {
+  tab = open_tab("/")
+  tab.type(octahedron, "100")
+  tab.focus(row(2))
+  expect picked_count(tab) == 12
+  tab.press("ctrl+z")
+  expect picked_count(tab) == 0
+  tab.click("Redo")
+  expect figures(tab)[1] == "70°32′ 109°28′ 12" and picked_count(tab) == 0
+}
+
+test "on a crystal that's unfolded, both sides of each edge are picked out" {
+  tab = open_tab("/")
+  tab.type("How far unfolded", "500")
+
+  // The cube's six octagons each have four sides that meet another.
+  tab.hover(row(1))
+  expect tab.count(css(".leaves .picked-seen")) == 6
+  expect strokes_of(tab, ".leaves > :nth-child(1 of .picked-seen)").size == 2 * 4
+}
+
+test "in a window of any shape, the crystal is in sight beside each row that's tabbed to" {
+  set_time_limit(120s)
+  (width, height) = each((375, 667), (800, 600), (1150, 720), (1280, 800))
+  tab = open_blank_tab()
+  tab.set_reduced_motion(true)
+  tab.visit("/")
+  tab.resize(width, height)
+  tab.click("Quartz")
+  tab.focus(row(1))
+  for key in List.filled(12, "tab") + List.filled(12, "shift+tab") {
+    tab.press(key)
+    boxes = [":focus", ".specimen", ".angles thead"].map(it => tab.bounding_box(css(it)))
+    expect boxes.all(it => it.y > -1.0 and it.y + it.height < F64(height + 1))
+    expect not boxes[0].overlaps(boxes[1]) and boxes[0].y > boxes[2].y + boxes[2].height - 1.0
+  }
+
+  expect tab.is_focused(row(1)) and not tab.overflows_horizontally(css(".angle-table"))
 }

@@ -6,6 +6,12 @@ path, circle { fill: none; stroke: white; stroke-linecap: round }
 .seen-edges { stroke-width: 0.55; stroke-opacity: 0.85 }
 .hidden-edges { stroke-width: 0.4; stroke-opacity: 0.5 }
 
+.picking :is(polygon, .sheen) { opacity: 0.6 }
+.picking .seen-edges { stroke-opacity: 0.35 }
+.picking .hidden-edges { stroke-opacity: 0.2 }
+.picked-seen { stroke: var(--picked); stroke-width: 1.6 }
+.picked-hidden { stroke: var(--picked); stroke-width: 1.1; stroke-linecap: butt }
+
 .leaves polygon { fill-opacity: 0.85 }
 .leaves .sheen { stroke: #fffd; stroke-width: 0.45; stroke-linejoin: round }
 

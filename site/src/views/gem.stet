@@ -7,23 +7,31 @@ import ../drawing/picture { Pane, Picture }
 
 // If a family is `picked`, the others are dimmed.
 pub view Gem(drawn: Picture, color: Tint, picked: Int? = none) {
-  <g class="gem">
+  is_picking = not drawn.picked_seen.is_empty() or not drawn.picked_hidden.is_empty()
+
+  <g class="gem" class.picking={is_picking}>
     for i, pane in drawn.panes key i { <Tinted pane={pane} color={color} picked={picked}/> }
     for i, pane in drawn.panes key i {
       if pane.is_front { <path class="sheen" d="M{paths.points(pane.points)}Z"/> }
     }
     <path class="hidden-edges" stroke-dasharray="1.4 1.8" d={paths.strokes(drawn.hidden_edges)}/>
     <path class="seen-edges" d={paths.strokes(drawn.seen_edges)}/>
+    if is_picking {
+      <path class="picked-hidden" stroke-dasharray="2.2 2" d={paths.strokes(drawn.picked_hidden)}/>
+      <path class="picked-seen" d={paths.strokes(drawn.picked_seen)}/>
+    }
   </g>
 }
 
 // The faces of a crystal that's been opened up. Each has its own outline, since any may hide
 // another.
-pub view Leaves(panes: [Pane], color: Tint, picked: Int?) {
+pub view Leaves(panes: [Pane], color: Tint, picked: Int?, picked_edges: [Int]) {
   <g class="leaves">
     for i, pane in panes key i {
       <Tinted pane={pane} color={color} picked={picked}/>
       <path class="sheen" d="M{paths.points(pane.points)}Z"/>
+      sides = pane.sides_among(picked_edges)
+      if not sides.is_empty() { <path class="picked-seen" d={paths.strokes(sides)}/> }
     }
   </g>
 }

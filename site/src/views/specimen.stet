@@ -5,6 +5,7 @@ import ../crystal/forms
 import ../crystal/solid { Solid }
 import ../drawing/peel
 import ../drawing/picture { Pane, Picture }
+import ../goniometer
 import ../printing
 import ../turntable
 import ./gem { Gem, Leaves }
@@ -28,7 +29,7 @@ fn press(event: KeyEvent) {
 
 pub view Specimen(model: Solid) {
   var pointers = gestures.Pointers.new()
-  live drawn = Picture(model, turntable.eye)
+  live drawn = Picture(model, turntable.eye, picked_edges: goniometer.picked_edges)
 
   <svg
     class="specimen"
@@ -48,7 +49,7 @@ pub view Specimen(model: Solid) {
     if turntable.unfolded > 0 and printing.pattern is some(pattern) {
       panes =
         peel.panes(model, pattern, turntable.eye, F64(turntable.unfolded) / F64(turntable.flat))
-      <Leaves panes={panes} color={bench.crystal.tint} picked={bench.picked}/>
+      <Leaves panes={panes} color={bench.crystal.tint} picked={bench.picked} picked_edges={goniometer.picked_edges}/>
     } else {
       <Gem drawn={@drawn} color={bench.crystal.tint} picked={bench.picked}/>
       if turntable.shows_indices { <Labels panes={@drawn.panes}/> }
