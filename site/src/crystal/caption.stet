@@ -22,7 +22,7 @@ pub fn shares(crystal: Recipe, model: Solid) -> List<Share> {
 
 pub data Caption { title: Text, note: Text }
 
-// A crystal that isn't one of the cabinet's own is named for its forms, with the largest first.
+// A crystal that has no name, and isn't one of the cabinet's own, is called by its largest form.
 pub fn Caption.new(crystal: Recipe, model: Solid) -> Caption {
   if specimens.all.first_where(it => it.recipe == crystal) is some(known) {
     return Caption { title: known.name, note: known.note }
@@ -33,6 +33,10 @@ pub fn Caption.new(crystal: Recipe, model: Solid) -> Caption {
   names = showing
     .sorted_by(i => -found[i].percent)
     .map(i => { forms.name(crystal.symmetry, crystal.families[i].facing) })
+
+  if crystal.name.title() is some(title) {
+    return Caption { title, note: "{forms.capitalized(listed(names))}." }
+  }
 
   note = if names.size == 1 {
     "A single form, with every face alike."

@@ -1,16 +1,19 @@
 // A recipe as a short text, for links and for the shelf: oh.cube.violet.1_0_0_60.1_1_1_140
 // Someone's own axes are their free figures, with a p for the point: d4h.4p594_2p959.red.1_0_1_60
+// A name goes first, where a full stop at its end can't be cut off a link: My rutile~d4h.4p594_…
 import ./cell { OwnCell }
 import ./family { Family, Layers }
 import ./lattice { Lattice, Listed }
 import ./miller { Miller }
+import ./name { Name }
 import ./recipe { Recipe }
 import ./symmetry { Symmetry, System }
 import ./tint { Tint }
 
 pub fn write(crystal: Recipe) -> Text {
   families = crystal.families.map(it => ".{it.facing.h}_{it.facing.k}_{it.facing.l}_{it.layers}")
-  "{crystal.symmetry.name}.{write_axes(crystal.axes)}.{crystal.tint.name}{families.join("")}"
+  named = if crystal.name == name.blank { "" } else { "{crystal.name.text}~" }
+  "{named}{crystal.symmetry.name}.{write_axes(crystal.axes)}.{crystal.tint.name}{families.join("")}"
 }
 
 fn write_axes(axes: Lattice) -> Text {
@@ -21,6 +24,13 @@ fn write_axes(axes: Lattice) -> Text {
 }
 
 pub fn parse(text: Str) -> Recipe? {
+  (typed, some(rest)) = text.cut_last('~') else return parse_unnamed(text)
+  var crystal = try parse_unnamed(rest)
+  crystal.name = try Name.read(typed)
+  crystal
+}
+
+fn parse_unnamed(text: Str) -> Recipe? {
   parts = text.split('.').list()
   [group, axes, color, ..] = parts else return none
   var families = List<Family>()

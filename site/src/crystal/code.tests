@@ -1,3 +1,4 @@
+import ./samples { closed_recipe }
 import ./specimens
 
 expect write(specimens.all[0].recipe) == "oh.cube.violet.1_0_0_60.1_1_1_140"
@@ -32,4 +33,16 @@ test "a code with axes that would be refused is refused" {
   expect parse(each("oh.1.red", "oh..red", "oh.1_1_1.red", "d4h.1.red", "d4h.1_1_2.red")) is none
   expect parse("d4h.{each("_1", "0_1", "1p00001_1", "1_8p0001", "101_100", "1p1p1_1")}.red") is none
   expect parse(each("c2h.1_1_1_135p01.red", "ci.1_1_1_120_120_120.red")) is none
+}
+
+test "any crystal reads back with any name" (group: Symmetry, seed: u32, typed: Text) {
+  var crystal = closed_recipe(group, seed) else return
+  crystal.name = Name.read(typed + each("", "~", "~oh.cube.red", ".1_0_0_60")) else return
+  expect parse(write(crystal)) == crystal
+}
+
+test "a code with a name that would be refused is refused" {
+  expect parse("{"W".repeat(40)}~oh.cube.red")?.name.text == "W".repeat(40)
+  expect parse("{"W".repeat(41)}~oh.cube.red") is none
+  expect parse(" ~oh.cube.red") == Recipe(:oh, :red)
 }

@@ -2,6 +2,7 @@
 import ./family { Family, Layers }
 import ./lattice { Lattice, Listed }
 import ./miller { Miller }
+import ./name { Name }
 import ./solid { Solid }
 import ./symmetry { Symmetry, System }
 import ./tint { Tint }
@@ -21,6 +22,7 @@ pub type Recipe {
   pub readonly axes: Lattice,
   pub readonly families: List<Family>,
   pub tint: Tint,
+  pub name: Name = name.blank,
 }
   // Axes from another system would stretch related faces into different shapes.
   claim @axes.system() == @symmetry.system
@@ -119,17 +121,23 @@ pub fn Recipe.set_layers(edit self, position: Int, layers: Int) {
 }
 
 pub fn Recipe.set_symmetry(edit self, symmetry: Symmetry) {
+  claim @name == old @name
+  claim if symmetry.system == (old @symmetry).system { @axes == old @axes }
+
   axes = if symmetry.system == @axes.system() {
     @axes
   } else {
     :listed(usual_axes(symmetry.system))
   }
 
-  self = @moved_to(Recipe { symmetry, axes, families: [], tint: @tint })
+  self = @moved_to(Recipe { ..self, symmetry, axes, families: [] })
 }
 
 // Axes from another system are ignored.
 pub fn Recipe.set_axes(edit self, axes: Lattice) {
+  claim @name == old @name
+  claim @axes == if axes.system() == @symmetry.system { axes } else { old @axes }
+
   if axes.system() == @axes.system() { self = @moved_to(Recipe { ..self, axes, families: [] }) }
 }
 

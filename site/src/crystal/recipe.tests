@@ -56,9 +56,12 @@ test "every mineral stays closed, with any one slider at any of its stops" {
 
 type Change = add | slide | remove | set_symmetry | set_axes
 
-test "whatever the controls make of a crystal can be cut, and its link reads back" (seed: u32) {
+test "whatever the controls make of a crystal can be cut, keeps its name, and its link reads back" (
+  seed: u32,
+) {
   var rng = random.new(seed)
   var made = copy specimens.all[rng.below(specimens.all.size)].recipe
+  made.name = Name.read("No. {seed}") else panic("that's short enough")
   reach = [1, 2, 9][rng.below(3)]
   for _ in 0..12 {
     position = rng.below(max(made.families.size, 1))
@@ -77,7 +80,7 @@ test "whatever the controls make of a crystal can be cut, and its link reads bac
       }
     }
 
-    expect code.parse(code.write(made)) == made
+    expect code.parse(code.write(made)) == made and made.name.text == "No. {seed}"
     model = made.cut() else continue
     expect model.corners.size - model.edges.size + model.faces.size == 2
   }

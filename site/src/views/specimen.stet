@@ -49,7 +49,12 @@ pub view Specimen(model: Solid) {
     if turntable.unfolded > 0 and printing.pattern is some(pattern) {
       panes =
         peel.panes(model, pattern, turntable.eye, F64(turntable.unfolded) / F64(turntable.flat))
-      <Leaves panes={panes} color={bench.crystal.tint} picked={bench.picked} picked_edges={goniometer.picked_edges}/>
+      <Leaves
+        panes={panes}
+        color={bench.crystal.tint}
+        picked={bench.picked}
+        picked_edges={goniometer.picked_edges}
+      />
     } else {
       <Gem drawn={@drawn} color={bench.crystal.tint} picked={bench.picked}/>
       if turntable.shows_indices { <Labels panes={@drawn.panes}/> }
