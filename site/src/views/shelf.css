@@ -15,7 +15,9 @@ li { position: relative; flex: 1 0 5.3rem; min-width: 0; margin: 0 }
   grid-template-columns: minmax(0, 1fr);
   justify-items: center;
   gap: 2px;
+  align-content: start;
   width: 100%;
+  height: 100%;
   padding: 7px 4px 4px;
   border-radius: 3px;
   background: radial-gradient(at 50% 0, #2a2420, #110e0d 75%);
@@ -36,3 +38,7 @@ li { position: relative; flex: 1 0 5.3rem; min-width: 0; margin: 0 }
   text-overflow: ellipsis;
   white-space: nowrap;
 }
+
+/* A name that someone gave shows whole, so its niche widens, and then it wraps. */
+.named { flex-basis: auto; min-width: 5.3rem; max-width: 19rem }
+.named .name { padding-inline: 0.25rem; overflow-wrap: anywhere; text-align: center; white-space: pre-wrap }

@@ -8,7 +8,7 @@ import ./gem { Thumbnail }
 pub view Shelf() {
   <ul class="shelf" aria-label="Specimens">
     for kept in collection.kept {
-      <li><Niche name={kept.name} crystal={kept.crystal}/></li>
+      <li class.named={not kept.crystal.name.text.is_empty()}><Niche name={kept.name} crystal={kept.crystal}/></li>
     }
     for specimen in specimens.all {
       <li><Niche name={specimen.name} crystal={specimen.recipe}/></li>
@@ -23,6 +23,6 @@ view Niche(name: Str, crystal: Recipe) {
     on.click={bench.replace_with(crystal)}
   >
     <span class="mount"><Thumbnail crystal={crystal}/></span>
-    <span class="name">{name}</span>
+    <span class="name" dir="auto">{name}</span>
   </button>
 }

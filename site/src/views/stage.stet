@@ -5,6 +5,7 @@ import ../crystal/advice
 import ../crystal/caption { Caption }
 import ../crystal/solid { Solid }
 import ../turntable
+import ./naming { NameDialog }
 import ./specimen { Specimen }
 
 pub view Stage() {
@@ -15,8 +16,8 @@ pub view Stage() {
     aria-label="The specimen"
     style.--glow="hsl({color.hue} {color.saturation}% 45% / 0.26)"
   >
+    <Heading/>
     if bench.model is some(model) {
-      <Heading model={model}/>
       <Specimen model={model}/>
       <Counts model={model}/>
       <Toolbar/>
@@ -26,10 +27,30 @@ pub view Stage() {
   </section>
 }
 
-view Heading(model: Solid) {
-  live words = Caption(bench.crystal, model)
+view Heading() {
+  var is_naming = false
+  live words = bench.model.map(model => Caption(bench.crystal, model))
 
-  <hgroup><h2>{@words.title}</h2><p>{@words.note}</p></hgroup>
+  // An open crystal has no forms to be called by, but it keeps its name.
+  live title = if @words is some(words) { words.title } else { bench.crystal.name.title() }
+
+  <div class="heading">
+    <div class="title">
+      if @title is some(title) {
+        <h2 dir="auto" class.long={bench.crystal.name.text.char_count() > 20}>{title}</h2>
+      }
+      <button
+        class="ghost icon small"
+        aria-label="Name this crystal"
+        data-tip="Name this crystal"
+        on.click={@is_naming = true}
+      >
+        <Icon name={icons.pencil}/>
+      </button>
+    </div>
+    if @words is some(words) { <p class="note">{words.note}</p> }
+  </div>
+  if @is_naming { <NameDialog on.close={@is_naming = false}/> }
 }
 
 view Toolbar() {
