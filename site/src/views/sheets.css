@@ -6,7 +6,10 @@ path { fill: none; stroke: #222; stroke-width: 0.3; stroke-linecap: round }
 .tab-numbers, .edge-numbers { text-anchor: middle }
 .tab-numbers { font-weight: 600 }
 .legend { font: 3px var(--font-heading) }
-.title { font-size: 4.2px }
+.title { white-space: pre }
+
+/* A name that reads from right to left mustn't take the model's size with it. */
+.title tspan { unicode-bidi: plaintext }
 
 @media screen {
   .printout { display: none }

@@ -67,8 +67,9 @@ view Marks(marks: [Mark]) {
 
 view Legend(number: Int, count: Int) {
   <g class="legend">
-    <text class="title" y="242">
-      "{printing.title}, {printing.size} mm · sheet {number} of {count}"
+    <text class="title" y="241" font-size={printing.title_size.round_to(3)}>
+      <tspan>{printing.title}</tspan>
+      {printing.after_title(printing.size, number, count)}
     </text>
     <text y="246.5">
       "Cut the solid lines and fold the dashed ones back. Glue each tab under the edge with its number."

@@ -174,3 +174,37 @@ test "a bar stops at the end of its index, and doesn't run on over the bracket" 
   expect tab.texts(css(".preview .face-label")).has("(5 5 10 9)")
   expect Set.of(tab.texts(css(".preview .barred"))) == Set.of(["0", "1", "5", "9"])
 }
+
+test "on paper, any name is whole on every sheet, clear of the net, the ruler and the margins" {
+  set_time_limit(120s)
+  (name, least_size) = each(
+    ("Mine", 4.2),
+    ("W".repeat(40), 3.0),
+    ("💎".repeat(40), 2.5),
+    ("‱".repeat(40), 1.8),
+    ("W{" ".repeat(38)}W", 4.2),
+  )
+  (tab, pattern) = open_mineral("Garnet", 160)
+  tab.click("Name this crystal")
+  tab.type("Name", name)
+  tab.click("Save")
+  tab.set_printing(true)
+  expect pattern.sheets.size > 1
+  for number in 1..=pattern.sheets.size {
+    svg = ".printout svg:nth-child({number})"
+    title = places(tab, svg, ".title")[0]
+    expect tab.texts(css("{svg} .title")).map(it => it.replace(" ", ""))
+      == ["{name}, 160 mm · sheet {number} of {pattern.sheets.size}".replace(" ", "")]
+    expect number_in(tab.attribute(css("{svg} .title"), "font-size") else "") >= least_size
+    expect title.low.x > -0.5 and title.high.x < 186.0 and title.low.y > 236.0
+    expect places(tab, svg, ".legend > :not(.title)").all(it => it.low.y > title.high.y)
+  }
+}
+
+test "a name from right to left stays to the left of the model's size" {
+  tab = open_tab("/?crystal={"בדולח".percent_encode()}~oh.cube.red.1_0_0_60")
+  tab.set_printing(true)
+  [line, name] =
+    places(tab, ".printout svg", ":is(.title, .title tspan)") else panic("there's a title")
+  expect name.low.x.is_near(line.low.x, 0.5) and name.size().x < line.size().x / 2.0
+}
