@@ -23,7 +23,11 @@ pub var title_size = usual_title_size
 task fit_title {
   restart on bench.crystal.name
 
-  @title_size = if bench.crystal.name.title() is some(name) { size_to_fit(name) } else { usual_title_size }
+  @title_size = if bench.crystal.name.title() is some(name) {
+    size_to_fit(name)
+  } else {
+    usual_title_size
+  }
 }
 
 // A name can have any characters, in whatever font the device has for them, so it's measured. The

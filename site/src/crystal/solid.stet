@@ -61,6 +61,11 @@ pub fn cut(symmetry: Symmetry, axes: Lattice, families: [Family]) -> Solid? {
     family.is_symmetric(solid.faces.map(it => it.facet), symmetry)
   }
 
+  // A face looks the way that its indices and the axes say, however far it has grown.
+  claim if result is some(solid) {
+    every face in solid.faces { identical(face.normal, axes.normal(face.facet.plane.facing)) }
+  }
+
   spec shown = family.showing(symmetry, families)
   claim if result is some(solid) { solid.faces.map(it => it.facet) == shown }
   claim if result is none {
@@ -74,6 +79,9 @@ pub fn cut(symmetry: Symmetry, axes: Lattice, families: [Family]) -> Solid? {
   var mesh = Mesh {}
   for i, facet in facets {
     invariant mesh.faces.map(it => it.facet) == facets[..i]
+    invariant every face in mesh.faces {
+      identical(face.normal, axes.normal(face.facet.plane.facing))
+    }
 
     found = Outline(facet.plane, planes)
     if found.is_endless() { return none }

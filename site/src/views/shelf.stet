@@ -8,7 +8,9 @@ import ./gem { Thumbnail }
 pub view Shelf() {
   <ul class="shelf" aria-label="Specimens">
     for kept in collection.kept {
-      <li class.named={not kept.crystal.name.text.is_empty()}><Niche name={kept.name} crystal={kept.crystal}/></li>
+      <li class.named={not kept.crystal.name.text.is_empty()}>
+        <Niche name={kept.name} crystal={kept.crystal}/>
+      </li>
     }
     for specimen in specimens.all {
       <li><Niche name={specimen.name} crystal={specimen.recipe}/></li>
