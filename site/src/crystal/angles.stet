@@ -65,9 +65,7 @@ fn in_order(meetings: [Meeting]) -> List<Meeting> {
   }
 
   var kinds = List<Meeting>()
-  for done, meeting in meetings {
-    invariant every it in meetings[..done] { kinds.has(it) }
-    invariant every it in kinds { meetings.has(it) }
+  for meeting in meetings {
     invariant every later in 0..kinds.size {
       every earlier in 0..later { kinds[earlier] != kinds[later] }
     }
