@@ -22,7 +22,6 @@
 .angle-table :global(tbody tr) { outline-offset: -2px; cursor: default }
 .angle-table :global(tr.picked) { background: var(--accent); box-shadow: 3px 0 var(--picked) inset }
 .form { display: inline-block; font: 0.9rem/1.3 var(--font-heading) }
-.hint { padding: 0.5rem 1.25rem 1rem }
 
 /* The header stays in sight, which on a phone is just below the crystal. A focused row clears both. */
 .angle-table :global(thead) { position: sticky; top: var(--stage-height, 0px); background: var(--card) }

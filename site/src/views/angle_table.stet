@@ -66,7 +66,13 @@ pub view AngleTable() {
 
   <section class="drawer angles" aria-label="Angles">
     <h2 class="step">"Measure its angles"</h2>
-    <data_table.Table class="angle-table" table={@table} label="Angles between faces" cards={false}>
+    <data_table.Table
+      class="angle-table"
+      table={@table}
+      label="Angles between faces"
+      empty="The angles will be here once the faces close."
+      cards={false}
+    >
       // There are a few dozen rows at most, so all are drawn, and the Tab key finds each.
       view body() {
         <tbody>
@@ -89,9 +95,6 @@ pub view AngleTable() {
         </tbody>
       }
     </data_table.Table>
-    if bench.model is none {
-      <p class="hint">"The angles will be here once the faces close."</p>
-    }
   </section>
 }
 

@@ -36,13 +36,15 @@ pub view OwnAxes(system: System) {
         if figure.is_angle { "°" }
       </label>
     }
-    <footer>
-      <p class="hint" hidden={@problem != ""}>
-        "Any unit will do, since only the lengths' ratios matter."
-      </p>
-      <p class="danger" role="alert">{@problem}</p>
+    <div class="last-line">
+      <div>
+        if @problem == "" {
+          <p class="hint">"Any unit will do, since only the lengths' ratios matter."</p>
+        }
+        <p class="danger" role="alert">{@problem}</p>
+      </div>
       <button>"Apply"</button>
-    </footer>
+    </div>
   </form>
 }
 

@@ -24,6 +24,11 @@ h2 { margin: 0; font: 400 2rem/1.15 var(--font-heading) }
 .fold { min-width: 5.8rem }
 .toolbar input { flex: 0 1 9rem; min-width: 3rem }
 
+/* Between three drawers, the usual titles still fit on one line. */
+@media (width >= 70rem) {
+  h2 { font-size: clamp(1.5rem, 2vw, 2rem) }
+}
+
 @media (width < 44rem) {
   .stage { gap: 0.1rem; padding: 0.5rem; border-bottom: 1px solid var(--border) }
   h2 { font-size: 1.35rem }
