@@ -1,4 +1,5 @@
-.paper { gap: 0.6rem }
+/* A scroll bar that came and went would have the whole net laid out twice. */
+.paper { gap: 0.6rem; scrollbar-gutter: stable }
 header, .settings { display: flex; align-items: center; justify-content: space-between; gap: 0.75rem }
 .settings { color: var(--muted-foreground); font-size: 0.85rem }
 .settings [type=range] { flex: 1; min-width: 0 }
