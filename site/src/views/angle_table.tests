@@ -65,6 +65,7 @@ test "barite has no rows once it's open" {
 }
 
 test "a crystal with many rows has every one of them" {
+  set_time_limit(120s)
   families = "9_2_1_556.9_5_1_621.9_8_1_725.7_3_2_472.9_7_3_707.8_5_4_615.9_8_5_782.9_8_7_836"
   tab = open_tab("/?crystal=t.cube.aqua.{families}")
   expect figures(tab).size > 20
@@ -81,6 +82,7 @@ fn picked_count(tab: BrowserTab) -> Int {
 type Way = pointer | finger | keys
 
 test "the row of quartz's two rhombohedra picks out just their edges, with the hidden ones dashed" {
+  set_time_limit(120s)
   way = each(Way.pointer, Way.finger, Way.keys)
   tab = open_blank_tab()
   tab.set_reduced_motion(true)

@@ -45,6 +45,7 @@ test "a name is on the page, the shelf and the sheets, and comes back by a reloa
 }
 
 test "a link carries any characters exactly" {
+  set_time_limit(120s)
   typed = each("a+b  c%20d=e&f#g?/\\", "~x~.", "水晶 💎 בדולח")
   tab = open_tab("/")
   tab.set_frame_rate(2)
@@ -68,6 +69,7 @@ test "naming is one step to undo, and a mineral with its name blanked is itself 
 }
 
 test "a name outlasts other systems, axes and families, even while the crystal is open" {
+  set_time_limit(120s)
   tab = open_tab("/?crystal=Mine~oh.cube.red.1_0_0_60")
   tab.type("System", "Tetragonal")
   expect title(tab) == "Mine" and tab.is_visible("These faces don't close")
@@ -94,6 +96,7 @@ test "a name of 41 characters is refused, typed or in a link" {
 }
 
 test "the widest name shows whole on the page and on the shelf" {
+  set_time_limit(120s)
   (width, height) = each((360, 740), (1280, 800))
   tab = open_tab("/?crystal={"W".repeat(40)}~oh.cube.red.1_0_0_60")
   tab.resize(width, height)

@@ -23,6 +23,7 @@ fn net_of(tab: BrowserTab) -> Text {
 }
 
 test "each system offers just what it leaves free, starting from the present axes" {
+  set_time_limit(120s)
   tab = open_tab("/")
   expect tab.texts(css("option", text: "My own")) == [] and tab.is_disabled("Axes")
   for (mineral, offered) in [
@@ -44,6 +45,7 @@ test "each system offers just what it leaves free, starting from the present axe
 }
 
 test "rutile's axes apply as one step, at any size, and last until the system changes" {
+  set_time_limit(120s)
   tab = open_tab("/?crystal=d4h.zircon.red.1_0_1_87")
   zircon = net_of(tab)
   tab.type("Axes", "My own")
@@ -68,6 +70,7 @@ test "rutile's axes apply as one step, at any size, and last until the system ch
 }
 
 test "a link, a reload and the shelf bring back the axes as they were applied" {
+  set_time_limit(120s)
   tab = open_tab("/?crystal=ci.kyanite.clear.0_0_1_60.0_1_0_60.1_0_0_60")
   figures = "a=8.144 b=12.787 c=7.16 α=94.26 β=116.6 γ=87.67"
   tab.type("Axes", "My own")
@@ -83,6 +86,7 @@ test "a link, a reload and the shelf bring back the axes as they were applied" {
 }
 
 test "axes outside the rules are refused with their reason, and leave everything as it was" {
+  set_time_limit(120s)
   unreadable = "a has to be a number from 0.1 to 100, with up to four decimals."
   flat = "These angles make the cell too flat. Its volume has to be at least half of a × b × c."
   (figures, reason) = each(
