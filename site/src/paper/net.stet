@@ -2,6 +2,7 @@
 import ../crystal/solid { Solid }
 import ./audit { has_everything, hinges_for, is_numbered }
 import ./layout { draw_sheets }
+import ./mirror { mirrored }
 import ./packing { Spot }
 import ./piece { Piece }
 import ./seam { number_seams }
@@ -38,6 +39,11 @@ pub fn Net.new(model: Solid, size: ModelSize, is_draft: Bool = false) -> Net {
   scale = F64(size) / model.diameter()
   shortest_edge = model.shortest_edge() * scale
   Net { sheets, scale, pieces: pieces.size, tabs: seams.size, shortest_edge }
+}
+
+// Folded the other way, the same sheets would make the crystal's mirror image.
+pub fn Net.as_printed(self, is_side_in: Bool) -> List<Sheet> {
+  if is_side_in { @sheets.map(mirrored) } else { @sheets }
 }
 
 // How many tabs fall short in their depth, or in the type of either of their numbers.
