@@ -99,6 +99,19 @@ def check_line(tab, selector, is_dashed, is_dark):
     assert (dashes != "none") == is_dashed, (selector, dashes)
 
 
+def check_printed_side_in(tab):
+    """The instructions have to clear the ruler in whatever font a device has, however wide."""
+    tab.run("[...document.querySelectorAll('label')].find(it => it.textContent == 'Printed side in').click()")
+    tab.wait_for("document.querySelector('.printout').textContent.includes('toward you')")
+    for font in ["serif", "sans-serif", "monospace"]:
+        steps, ruler = tab.run(f"""{{
+            document.documentElement.style.setProperty('--font-heading', '{font}');
+            [...document.querySelector('.printout .legend').children].slice(1, 3)
+                .map(it => it.getBoundingClientRect().toJSON())
+        }}""")
+        assert steps["width"] > 0 and steps["right"] < ruler["left"], (font, steps, ruler)
+
+
 def main():
     files = functools.partial(QuietFiles, directory=os.environ["SITE"])
     server = http.server.ThreadingHTTPServer(("127.0.0.1", 0), files)
@@ -117,6 +130,8 @@ def main():
             tab.ask("Emulation.setEmulatedMedia", media="print")
             check_line(tab, ".printout .cuts", is_dashed=False, is_dark=True)
             check_line(tab, ".printout .folds", is_dashed=True, is_dark=True)
+            check_printed_side_in(tab)
+            check_pages(tab, size=160, sheets=3)
         finally:
             tab.close()
 

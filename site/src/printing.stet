@@ -8,9 +8,11 @@ import ./paper/stencil { ModelSize }
 
 pub var size: ModelSize = 80
 pub var is_tinted = true
+pub var is_side_in = false
 
 // While a family is moving, a draft keeps up with it, and jumps about less.
 pub live pattern = bench.model.map(model => Net(model, @size, is_draft: bench.sliding is not none))
+pub live sheets = @pattern.map(it => it.as_printed(@is_side_in)) else []
 pub live title = bench.model.map(model => Caption(bench.crystal, model).title) else ""
 
 // The title's usual type, and its room above and below its line, in millimeters.
@@ -51,3 +53,5 @@ pub fn after_title(millimeters: Int, sheet: Int, sheets: Int) -> Text {
 pub fn set_size(millimeters: Int) { @size = ModelSize.of(millimeters) else return }
 
 pub fn set_tinted(is_on: Bool) { @is_tinted = is_on }
+
+pub fn set_side_in(is_on: Bool) { @is_side_in = is_on }

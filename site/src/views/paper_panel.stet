@@ -4,6 +4,7 @@ import extra/zoomable { Zoomable }
 import ../bench
 import ../paper/lettering { least_type }
 import ../paper/net { Net, fiddly_edge }
+import ../paper/sheet { Sheet }
 import ../paper/tab { least_depth }
 import ../printing
 import ./sheets { SheetView }
@@ -25,7 +26,7 @@ pub view PaperPanel() {
     </header>
     if printing.pattern is some(pattern) {
       <Settings pattern={pattern}/>
-      <Preview pattern={pattern}/>
+      <Preview pattern={pattern} sheets={printing.sheets}/>
     } else {
       <p class="hint">"The net will be here once the faces close."</p>
     }
@@ -50,6 +51,8 @@ view Settings(pattern: Net) {
       "{pattern.pieces.with_noun("piece")} and {pattern.tabs.with_noun("tab")}, on "
       {Int(pattern.sheets.size).with_noun("sheet")}
     </span>
+  </div>
+  <div class="settings switches">
     <label>
       <input
         type="checkbox"
@@ -59,14 +62,23 @@ view Settings(pattern: Net) {
       />
       "In color"
     </label>
+    <label>
+      <input
+        type="checkbox"
+        role="switch"
+        checked={printing.is_side_in}
+        on.change={printing.set_side_in(checked)}
+      />
+      "Printed side in"
+    </label>
   </div>
 }
 
-view Preview(pattern: Net) {
+view Preview(pattern: Net, sheets: [Sheet]) {
   var wanted: Size = 0
 
   // The net can lose sheets while a late one is showing.
-  count = pattern.sheets.size
+  count = sheets.size
   shown = min(@wanted, count - 1)
 
   if count > 1 {
@@ -98,7 +110,7 @@ view Preview(pattern: Net) {
     count={count}
     on.swipe={@wanted = value}
   >
-    <SheetView paper={pattern.sheets[shown]} number={shown + 1} count={count}/>
+    <SheetView paper={sheets[shown]} number={shown + 1} count={count}/>
   </Zoomable>
 }
 

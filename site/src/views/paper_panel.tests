@@ -1,4 +1,4 @@
-import test_tabs { BrowserTab, css, open_blank_tab, open_tab }
+import test_tabs { BrowserTab, css, open_blank_tab, open_tab, wait }
 
 with test_tabs
 
@@ -183,4 +183,114 @@ test "the zoom buttons cover neither the ruler nor any other part of the sheet" 
       expect not tab.bounding_box(button).overlaps(tab.bounding_box(css(part)))
     }
   }
+}
+
+const side_in = "Printed side in"
+
+const fold_back =
+  "Cut the solid lines and fold the dashed ones back. Glue each tab under the edge with its number."
+
+const fold_toward_you = "Cut the solid lines. Fold the dashed ones toward you. Glue each tab inside the edge with its number."
+
+fn instructions(tab: BrowserTab, within: Str) -> List<Text> {
+  tab.texts(css("{within} .legend text:nth-child(2)"))
+}
+
+fn expect_side_in(tab: BrowserTab) {
+  expect tab.is_checked(side_in) and instructions(tab, ".preview") == [fold_toward_you]
+}
+
+// The lines and the words of a net that has one sheet.
+fn sheet_in(tab: BrowserTab, within: Str) -> (List<Text?>, List<Text>) {
+  lines = [".cuts", ".folds"].map(it => tab.attribute(css("{within} {it}"), "d"))
+  (lines, tab.texts(css("{within} text")))
+}
+
+test "the switch changes fluorite's sheet but not its counts, and switching back restores it" {
+  tab = open_tab("/")
+  before = sheet_in(tab, ".preview")
+  expect not tab.is_checked(side_in) and instructions(tab, ".preview") == [fold_back]
+  tab.click(side_in)
+  expect_side_in(tab)
+  expect tab.texts(css(".tally")) == ["1 piece and 23 tabs, on 1 sheet"]
+  after = sheet_in(tab, ".preview")
+  expect after.0 != before.0 and not after.1.has(fold_back)
+  tab.set_printing(true)
+  expect sheet_in(tab, ".printout") == after
+  tab.set_printing(false)
+  tab.click(side_in)
+  expect sheet_in(tab, ".preview") == before
+}
+
+test "garnet has the same counts and warning whichever side is in" {
+  set_time_limit(120s)
+  tab = open_tab("/")
+  tab.click("Garnet")
+  if each(false, true) { tab.click(side_in) }
+  tab.type("Model size", "60")
+  expect tab.texts(css(".fiddly"))[0].starts_with("2 tabs are under") and measure_tabs(tab).1 == 2
+  tab.type("Model size", "80")
+  expect not tab.is_visible(css(".fiddly"))
+  expect tab.texts(css(".tally")) == ["6 pieces and 66 tabs, on 2 sheets"]
+}
+
+test "the switch outlasts other changes, but Undo, links, the shelf and reloads don't carry it" {
+  set_time_limit(120s)
+  tab = open_tab("/")
+  tab.set_frame_rate(2)
+  tab.click("Copy link")
+  link = tab.copied()
+  tab.click(side_in)
+  tab.click("Copy link")
+  expect tab.is_disabled("Undo") and link is not none and tab.copied() == link
+  for step in ["Garnet", "Undo", "Green", "Keep on the shelf", "In color"] {
+    tab.click(step)
+    expect_side_in(tab)
+  }
+
+  expect tab.attribute(css(".preview .panels polygon:first-child"), "fill")?.ends_with(" 100%)")
+    == true
+  tab.type("Model size", "100")
+  expect_side_in(tab)
+  wait(1s)
+  tab.reload()
+  tab.click(css(".shelf li:first-child .niche"))
+  expect not tab.is_checked(side_in) and instructions(tab, ".preview") == [fold_back]
+}
+
+test "the switch is still on when a net that was lost comes back" {
+  tab = open_tab("/")
+  tab.click(side_in)
+  tab.click("Remove cube 100")
+  tab.click("Remove octahedron 111")
+  expect tab.is_disabled("Print") and tab.count(css(".sheet-of-paper")) == 0
+  tab.click("Undo")
+  expect_side_in(tab)
+  expect not tab.is_disabled("Print") and tab.count(css(".preview .panels polygon")) == 8
+}
+
+// The outline of each of quartz's faces on the screen, and then its table of angles.
+fn quartz_on_screen(tab: BrowserTab) -> (List<Text?>, List<Text>) {
+  faces = List.filled_by(30, i => css(".specimen > g > polygon:nth-of-type({i + 1})"))
+  (faces.map(it => tab.attribute(it, "points")), tab.texts(css(".angles td")))
+}
+
+test "the switch changes neither the crystal, nor how it unfolds, nor its angles" {
+  set_time_limit(120s)
+  tab = open_tab("/")
+  tab.click("Spin")
+  tab.click("Quartz")
+  tab.type("How far unfolded", each("0", "250", "500"))
+  before = quartz_on_screen(tab)
+  tab.click(side_in)
+  expect quartz_on_screen(tab) == before and before.0.all(it => it is not none)
+}
+
+test "both switches fit side by side, on a phone and in the narrowest drawer" {
+  (width, height) = each((320, 640), (1280, 800))
+  tab = open_tab("/")
+  tab.resize(width, height)
+  [color, side] = tab.bounding_boxes(css(".switches label")) else panic("there are two switches")
+  expect color.y == side.y and not color.overlaps(side)
+  expect not tab.overflows_horizontally(css(".switches"))
 }

@@ -9,9 +9,9 @@ import ./notation { FaceLabel }
 // This is hidden on the screen, and is all that shows on paper.
 pub view Printout() {
   <div class="printout">
-    if printing.pattern is some(pattern) {
-      for i, paper in pattern.sheets key i {
-        <SheetView paper={paper} number={i + 1} count={pattern.sheets.size}/>
+    if printing.pattern is not none {
+      for i, paper in printing.sheets key i {
+        <SheetView paper={paper} number={i + 1} count={printing.sheets.size}/>
       }
     } else {
       <p>"This crystal's faces don't close, so it has no net."</p>
@@ -71,9 +71,16 @@ view Legend(number: Int, count: Int) {
       <tspan>{printing.title}</tspan>
       {printing.after_title(printing.size, number, count)}
     </text>
-    <text y="246.5">
-      "Cut the solid lines and fold the dashed ones back. Glue each tab under the edge with its number."
-    </text>
+    if printing.is_side_in {
+      // This line is given its length, since in a wide font it would run into the ruler.
+      <text y="246.5" textLength="126" lengthAdjust="spacingAndGlyphs">
+        "Cut the solid lines. Fold the dashed ones toward you. Glue each tab inside the edge with its number."
+      </text>
+    } else {
+      <text y="246.5">
+        "Cut the solid lines and fold the dashed ones back. Glue each tab under the edge with its number."
+      </text>
+    }
     <path class="ruler" d="M136,244.5v2h50v-2"/>
     <text x="161" y="245" text-anchor="middle">"50 mm"</text>
   </g>

@@ -5,6 +5,7 @@ import ../crystal/code
 import ../crystal/miller { Miller }
 import ../crystal/specimens
 import ../paper/gauges { ink, shared_area }
+import ../paper/mirror { mirrored }
 import ../paper/net { Net }
 import ../paper/polygon { Polygon, V2 }
 import ../paper/stencil { ModelSize }
@@ -207,4 +208,66 @@ test "a name from right to left stays to the left of the model's size" {
   [line, name] =
     places(tab, ".printout svg", ":is(.title, .title tspan)") else panic("there's a title")
   expect name.low.x.is_near(line.low.x, 0.5) and name.size().x < line.size().x / 2.0
+}
+
+test "with the printed side in, the preview and the paper both have quartz's mirrored sheets" {
+  set_time_limit(120s)
+  (tab, pattern) = open_mineral("Quartz", 160)
+  tab.click("Printed side in")
+  backs = pattern.sheets.map(mirrored)
+  expect backs.size > 1
+  for i, paper in backs {
+    if i > 0 { tab.click("Next sheet") }
+    expect_drawn(tab, ".preview .sheet-of-paper", paper)
+  }
+
+  tab.set_printing(true)
+  expect tab.count(css(".printout svg")) == backs.size
+  for i, paper in backs {
+    expect_laid_out(tab, ".printout svg:nth-child({i + 1})", paper)
+    expect_drawn(tab, ".printout svg:nth-child({i + 1})", paper)
+  }
+}
+
+test "with the printed side in, a cube prints six squares of 46.19 mm and seven numbered pairs" {
+  tab = open_tab("/?crystal=oh.cube.violet.1_0_0_60")
+  tab.click("Printed side in")
+  tab.set_printing(true)
+  expect tab.count(css(".printout polygon")) == 6 + 7 and tab.count(css(".printout .glue-tab")) == 7
+  for face in 1..=6 {
+    square = Polygon(points_of(tab, ".printout .panels polygon:nth-child({face})", "points"))
+    expect square.points.size == 4 and square.area().sqrt().is_near(46.19, 0.02)
+    for side in 0..4 { expect square.length(side).is_near(46.19, 0.02) }
+  }
+
+  for numbers in [".printout .tab-numbers text", ".printout .edge-numbers text"] {
+    expect tab.texts(css(numbers)).sorted() == ["1", "2", "3", "4", "5", "6.", "7"]
+  }
+
+  expect places(tab, ".printout svg", ".ruler")[0].size().x.is_near(50.0, 0.05)
+}
+
+test "with the printed side in, each sheet has the widest name and the instructions, in the clear" {
+  set_time_limit(120s)
+  name = "W".repeat(40)
+  (tab, _) = open_mineral("Garnet", 160)
+  tab.click("Name this crystal")
+  tab.type("Name", name)
+  tab.click("Save")
+  tab.click("Printed side in")
+  expect tab.texts(css(".tally")) == ["3 pieces and 63 tabs, on 3 sheets"]
+  tab.set_printing(true)
+  for number in 1..=3 {
+    svg = ".printout svg:nth-child({number})"
+    expect tab.texts(css("{svg} .legend text")) == [
+      "{name}, 160 mm · sheet {number} of 3",
+      "Cut the solid lines. Fold the dashed ones toward you. Glue each tab inside the edge with its number.",
+      "50 mm",
+    ]
+
+    [title, steps, ruler, _] = places(tab, svg, ".legend > *") else panic("a legend has four parts")
+    expect places(tab, svg, ".cuts")[0].high.y < title.low.y
+    expect title.high.y < min(steps.low.y, ruler.low.y) and steps.high.x < ruler.low.x - 3.0
+    expect [title, steps].all(it => it.low.x > -0.5 and it.high.x < 186.0 and it.high.y < 248.0)
+  }
 }
