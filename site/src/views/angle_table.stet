@@ -1,6 +1,5 @@
 // The table of the angles between faces that share an edge.
-import fields
-import extra/data_table
+import icons { Icon }
 import ../bench
 import ../crystal/angles { Meeting }
 import ../crystal/forms
@@ -21,8 +20,6 @@ data Entry {
   inside: Text,
   edges: Int,
 }
-
-Entry is fields.Fields
 
 fn entry_for(row: angles.Row, crystal: Recipe, model: Solid) -> Entry {
   Meeting { earlier, later, minutes } = row.meeting
@@ -50,57 +47,49 @@ fn form_of(crystal: Recipe, position: Int) -> Form {
   }
 }
 
+// This is a plain table, since extra/data_table opts out of the safeguard against injected text.
 pub view AngleTable() {
   live entries = bench.model.map(
     model => goniometer.rows.map(row => entry_for(row, bench.crystal, model))
   ) else []
-  live columns = [
-    data_table.column("form", "Families", has_data: false),
-    data_table.column("faces", "Faces", sortable: false),
-    data_table.column("normals", "Between normals", sortable: false, numeric: true),
-    data_table.column("inside", "Inside", sortable: false, numeric: true),
-    data_table.column("edges", "Edges", sortable: false),
-  ]
-
-  live table = data_table.table(@entries, id_of, @columns, is_paged: false)
 
   <section class="drawer angles" aria-label="Angles">
     <h2 class="step">"Measure its angles"</h2>
-    <data_table.Table
-      class="angle-table"
-      table={@table}
-      label="Angles between faces"
-      empty="The angles will be here once the faces close."
-      cards={false}
-    >
-      // There are a few dozen rows at most, so all are drawn, and the Tab key finds each.
-      view body() {
+    <div class="angle-table" role="region" aria-label="Angles between faces" tabindex="0">
+      <table aria-label="Angles between faces">
+        <thead>
+          <tr>
+            <th scope="col">"Families"</th>
+            <th scope="col">"Faces"</th>
+            <th scope="col" class="figure">"Between normals"</th>
+            <th scope="col" class="figure">"Inside"</th>
+            <th scope="col" class="figure">"Edges"</th>
+          </tr>
+        </thead>
         <tbody>
-          for i, row in @table.page key row.id {
-            meeting = row.record.meeting
-            // Scrolling sends a pointerenter, which would take the pick from the Tab key.
-            <data_table.TableRow
-              table={@table}
-              index={i}
-              row={row}
-              cell={Cell}
-              class.picked={goniometer.picked == meeting}
-              tabindex="0"
-              on.pointermove={goniometer.point_at(meeting)}
-              on.pointerleave={goniometer.point_at(none)}
-              on.focus={goniometer.choose(meeting)}
-              on.blur={goniometer.choose(none)}
-            />
-          }
+          for entry in @entries key id_of(entry) { <Row entry={entry}/> }
         </tbody>
+      </table>
+      if @entries.is_empty() {
+        <p class="no-angles">
+          <Icon name={icons.inbox}/><strong>"The angles will be here once the faces close."</strong>
+        </p>
       }
-    </data_table.Table>
+    </div>
   </section>
 }
 
-view Cell(entry: Entry, field: Text) {
-  match field {
-    "form" => {
+view Row(entry: Entry) {
+  // Scrolling sends a pointerenter, which would take the pick from the Tab key.
+  <tr
+    class.picked={goniometer.picked == entry.meeting}
+    tabindex="0"
+    on.pointermove={goniometer.point_at(entry.meeting)}
+    on.pointerleave={goniometer.point_at(none)}
+    on.focus={goniometer.choose(entry.meeting)}
+    on.blur={goniometer.choose(none)}
+  >
+    <td>
       <span class="form">
         "{forms.capitalized(entry.form.name)} " <Indices symbol={entry.form.symbol}/>
       </span> " "
@@ -109,13 +98,13 @@ view Cell(entry: Entry, field: Text) {
       } else {
         <span class="form">"with itself"</span>
       }
-    }
-    "faces" => {
+    </td>
+    <td>
       <Indices symbol={entry.faces[0]} is_face={true}/> " "
       <Indices symbol={entry.faces[1]} is_face={true}/>
-    }
-    "normals" => "{entry.normals}"
-    "inside" => "{entry.inside}"
-    else => "{entry.edges}"
-  }
+    </td>
+    <td class="figure">{entry.normals}</td>
+    <td class="figure">{entry.inside}</td>
+    <td class="figure">"{entry.edges}"</td>
+  </tr>
 }
