@@ -50,7 +50,9 @@
   .masthead p { display: none }
   .bench { grid-template: "controls stage" minmax(36rem, auto) "angles stage" auto "paper paper" auto / 20rem minmax(0, 1fr) }
   .drawer { overflow: visible }
-  .stage { position: sticky; top: 0; max-height: min(100dvh, 46rem) }
+  /* The stage fits below the masthead and the shelf, unless that would leave the crystal too small. */
+  .bench { --tallest-stage: clamp(min(100dvh - 1rem, 26rem), 100dvh - 10rem, 46rem) }
+  .stage { position: sticky; top: 0; max-height: var(--tallest-stage) }
   /* The paper slides over the stage, and mustn't hide the keyboard's focus. */
   .stage:has(:focus-visible) { z-index: 3 }
   .paper { padding-inline: max(1.25rem, 50% - 18rem) }

@@ -33,3 +33,8 @@ thead { position: sticky; top: var(--stage-height, 0px); background: var(--card)
 @media (width < 70rem) {
   .angle-table { overflow: visible }
 }
+
+/* The paper comes after the last row, so a focused row is kept as low as the foot of the stage. */
+@media (44rem <= width < 70rem) {
+  tr { scroll-margin-top: calc(var(--tallest-stage) - 4rem) }
+}

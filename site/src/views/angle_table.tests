@@ -170,3 +170,50 @@ test "in a window of any shape, the crystal is in sight beside each row that's t
 
   expect tab.is_focused(row(1)) and not tab.overflows_horizontally(css(".angle-table"))
 }
+
+// Each part is wholly in the window, and the paper hasn't slid over it.
+fn expect_in_sight(tab: BrowserTab, parts: [Text], window_height: Int) {
+  paper = tab.bounding_box(css(".paper"))
+  for part in parts {
+    box = tab.bounding_box(part)
+    is_inside = box.y > -1.0 and box.y + box.height < F64(window_height + 1)
+    expect (part, is_inside and box.y + box.height < paper.y + 1.0) == (part, true)
+  }
+}
+
+fn stage_parts() -> List<Text> {
+  [css(".stage h2"), css(".specimen"), css(".euler"), "Spin", "Indices", "Unfold"]
+}
+
+fn open_at(width: Int, height: Int) -> BrowserTab {
+  tab = open_blank_tab()
+  tab.set_reduced_motion(true)
+  tab.visit("/")
+  tab.resize(width, height)
+  tab
+}
+
+test "in a small window, the page opens with the title, crystal, counts and buttons in sight" {
+  set_time_limit(120s)
+  (width, height) = each((1024, 768), (1024, 640), (800, 600))
+  expect_in_sight(open_at(width, height), stage_parts(), height)
+}
+
+test "at 1024 by 768, they stay in sight with each row that's tabbed to, and back from the paper" {
+  set_time_limit(120s)
+  (mineral, rows) = each(("Garnet", 3), ("Quartz", 13))
+  tab = open_at(1024, 768)
+  tab.click(mineral)
+  tab.focus(css(".angle-table"))
+  for number in 1..=rows {
+    tab.press("tab")
+    expect tab.is_focused(row(number))
+    expect_in_sight(tab, stage_parts() + [row(number)], 768)
+  }
+
+  tab.press("tab")
+  expect tab.is_focused("Print")
+  tab.focus("Zoom in")
+  while not tab.is_focused(row(rows)) { tab.press("shift+tab") }
+  expect_in_sight(tab, stage_parts() + [row(rows)], 768)
+}
