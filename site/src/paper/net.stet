@@ -43,7 +43,28 @@ pub fn Net.new(model: Solid, size: ModelSize, is_draft: Bool = false) -> Net {
 
 // Folded the other way, the same sheets would make the crystal's mirror image.
 pub fn Net.as_printed(self, is_side_in: Bool) -> List<Sheet> {
+  claim result.size == @sheets.size
+  claim if not is_side_in { identical(result, @sheets) }
+  claim if is_side_in {
+    every i, back in result { mirror.has_same_parts(back, @sheets[i]) }
+  }
+
   if is_side_in { @sheets.map(mirrored) } else { @sheets }
+}
+
+// Whichever side is in, each face is printed once, and each cut edge has one tab and its number.
+pub proof fn is_whole_either_way(model: Solid, size: ModelSize, is_draft: Bool, is_side_in: Bool) {
+  claim if Net(model, size, is_draft: is_draft) returns made {
+    if made.as_printed(is_side_in) returns sheets {
+      has_everything(sheets, model) and is_numbered(sheets, model, made.tabs)
+    }
+  }
+
+  if is_side_in and Net(model, size, is_draft: is_draft) returns made {
+    if made.as_printed(is_side_in) returns sheets {
+      mirror.stays_whole(sheets, made.sheets, model, made.tabs)
+    }
+  }
 }
 
 // How many tabs fall short in their depth, or in the type of either of their numbers.
