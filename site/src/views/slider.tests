@@ -66,3 +66,111 @@ test "a sideways drag or a tap is one step, and a scroll takes nothing from Redo
   tab.click("Undo")
   expect distances(tab) == dragged
 }
+
+const sliders = ["Distance of cube 100", octahedron, "How far unfolded", "Model size"]
+
+data Swipe { along: F64, right: F64, down: F64 }
+
+// They go up and down in turn, so that the slider stays in sight.
+const swipes = [
+  Swipe { along: 0.02, right: 0.0, down: -90.0 },
+  Swipe { along: 0.5, right: 0.0, down: 90.0 },
+  Swipe { along: 0.35, right: 40.0, down: -90.0 },
+  Swipe { along: 0.98, right: -40.0, down: 90.0 },
+  Swipe { along: 0.8, right: -78.0, down: -80.0 },
+  Swipe { along: 0.1, right: 78.0, down: 80.0 },
+]
+
+test "no touch that scrolls changes anything, from any part of any slider, in any direction" {
+  set_time_limit(120s)
+  tab = open_phone()
+  expect tab.count(css("[type=range]")) == sliders.size
+  (slider, has_history) = (each(sliders), each(false, true))
+  if has_history {
+    for button in ["Green", "Blue", "Undo"] { tab.click(button) }
+  }
+
+  wait(1s)
+  before = tab.screen()
+  for Swipe { along, right, down } in swipes {
+    expect touch(tab, slider, along, right, down)
+
+    // The address follows a slider that rests.
+    wait(500ms)
+    tab.finger_up()
+    wait(500ms)
+    expect tab.screen() == before
+  }
+
+  if has_history {
+    for (button, tint) in [("Redo", "blue"), ("Undo", "green"), ("Undo", "violet")] {
+      tab.click(button)
+      wait(500ms)
+      expect tab.address() == fluorite.replace("violet", tint)
+    }
+
+    expect tab.is_disabled("Undo")
+  }
+}
+
+test "a swipe on an exact diagonal either scrolls or slides, and never both" {
+  set_time_limit(120s)
+  tab = open_phone()
+  has_scrolled = touch(tab, octahedron, 0.8, -80.0, -80.0)
+  tab.finger_up()
+  expect has_scrolled == (tab.value(octahedron) == "140")
+}
+
+test "a drag that the browser takes away is put back, with its link, and costs no step" {
+  set_time_limit(120s)
+  tab = open_phone()
+  if each(false, true) {
+    for button in ["Green", "Undo"] { tab.click(button) }
+  }
+
+  wait(1s)
+  before = tab.screen()
+  for slider in sliders {
+    expect not touch(tab, slider, 0.9, -40.0, 0.0)
+    wait(500ms)
+    expect tab.screen() != before
+    tab.cancel_touch()
+    wait(500ms)
+    expect tab.screen() == before
+  }
+}
+
+test "a scroll from a slider doesn't stop what's moving by itself" {
+  set_time_limit(120s)
+  tab = open_phone()
+  tab.click("Play octahedron 111")
+  wait(1s)
+  scroll_from(tab, each("Distance of cube 100", octahedron))
+  tab.click("Pause octahedron 111")
+  tab.click("Undo")
+  expect distances(tab) == ["at 1.00", "at 1.35"] and tab.is_disabled("Undo")
+  tab.click("Unfold")
+  wait(1s)
+  scroll_from(tab, "How far unfolded")
+  wait(3s)
+  expect tab.value("How far unfolded") == "500"
+}
+
+test "a tap or a sideways drag sets any slider, even after a scroll, and so does a key" {
+  set_time_limit(120s)
+  tab = open_phone()
+  slider = each(sliders)
+  scroll_from(tab, slider)
+  expect not touch(tab, slider, 0.99, 0.0, 0.0)
+  tab.finger_up()
+  expect tab.value(slider) == tab.attribute(slider, "max")
+  least = tab.attribute(slider, "min") else "0"
+  expect not touch(tab, slider, 0.5, -tab.bounding_box(slider).width / 2.0, 10.0)
+  expect tab.value(slider) == least
+  tab.finger_up()
+  expect touch(tab, slider, 0.5, 0.0, 90.0)
+  tab.finger_up()
+  expect tab.value(slider) == least
+  tab.press_in(slider, "end")
+  expect tab.value(slider) == tab.attribute(slider, "max")
+}
