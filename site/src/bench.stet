@@ -12,10 +12,15 @@ pub live model = @crystal.cut()
 // The family that the pointer is resting on.
 pub var picked: Int? = none
 
-pub var history = undo.History<Recipe>.new(max_steps: 200)
+var history = undo.History<Recipe>.new(max_steps: 200)
 
-// The family whose slider is being moved. All of one slide is a single step for Undo.
-pub var sliding: Int? = none
+// The crystal as it was before the slide that's under way. All of a slide is a single step for
+// Undo, which isn't recorded until its end, since it may yet be put back.
+var before_slide: Recipe? = none
+
+pub live is_sliding = @before_slide is not none
+pub live can_undo = @before_slide is not none or @history.can_undo()
+pub live can_redo = @before_slide is none and @history.can_redo()
 
 // The family whose slider is moving by itself.
 pub var playing: Int? = none
@@ -54,10 +59,15 @@ pub fn slide(position: Int, layers: Int) {
   move_family(position, layers)
 }
 
+// A slider that ends where it began is no step, and leaves Redo as it was.
+pub fn end_slide() {
+  if @before_slide == @crystal { @before_slide = none }
+  settle()
+}
+
 fn move_family(position: Int, layers: Int) {
   if layers == @crystal.families[position].layers { return }
-  if @sliding != position { @history.record(@crystal) }
-  @sliding = position
+  if @before_slide is none { @before_slide = @crystal }
   @crystal.set_layers(position, layers)
 }
 
@@ -65,7 +75,7 @@ pub fn pick(position: Int?) { @picked = position }
 
 // Ends whatever refers to a family by its position, since the next change may move or remove it.
 pub fn settle() {
-  @sliding = none
+  if @before_slide.take() is some(before) { @history.record(before) }
   @playing = none
   @picked = none
 }

@@ -5,12 +5,17 @@ import widgets/toasts
 import ./bench
 import ./crystal/code
 
+var has_opened = false
+
 task follow_crystal {
   restart on bench.crystal
 
+  // The address that the page opened with stays until the crystal changes.
+  if not replace(edit @has_opened, true) { return }
+
   // Browsers limit how often the address may change, so this waits for a slider to rest.
   await sleep(300ms)
-  if bench.history.can_undo() or bench.history.can_redo() { update_address() }
+  update_address()
 }
 
 task report_bad_link {

@@ -9,7 +9,7 @@ h3 { flex: 1; margin: 0; font: 1.05rem/1.2 var(--font-heading); cursor: default 
 .distance { font-variant-numeric: tabular-nums }
 
 /* The track is solid as far as the family has faces. It's inset by half a thumb at each end. */
-input {
+.growth {
   --thumb: 16px;
   appearance: none;
   width: 100%;
@@ -21,5 +21,5 @@ input {
     linear-gradient(90deg, var(--hue) var(--shows), transparent 0) center / calc(100% - var(--thumb)) 4px no-repeat,
     repeating-linear-gradient(90deg, #8a8378 0 3px, transparent 0 7px) center / calc(100% - var(--thumb)) 2px no-repeat;
 }
-input::-webkit-slider-thumb { appearance: none; width: var(--thumb); height: var(--thumb); border: 2px solid white; border-radius: 50%; background: var(--hue) }
-input::-moz-range-thumb { box-sizing: border-box; width: var(--thumb); height: var(--thumb); border: 2px solid white; border-radius: 50%; background: var(--hue) }
+.growth::-webkit-slider-thumb { appearance: none; width: var(--thumb); height: var(--thumb); border: 2px solid white; border-radius: 50%; background: var(--hue) }
+.growth::-moz-range-thumb { box-sizing: border-box; width: var(--thumb); height: var(--thumb); border: 2px solid white; border-radius: 50%; background: var(--hue) }

@@ -7,6 +7,7 @@ import ../crystal/forms
 import ../crystal/recipe { Recipe }
 import ./family_picker { FamilyPicker }
 import ./notation { Indices }
+import ./slider { Slider }
 
 pub view Families() {
   var is_adding = false
@@ -80,18 +81,15 @@ view Row(crystal: Recipe, position: Int, share: Share?) {
     >
       <Icon name={icons.x}/>
     </button>
-    // A slider that's let go where it started sends no change.
-    <input
-      type="range"
+    <Slider
+      class="growth"
       aria-label="Distance of {name} {symbol}"
       aria-valuetext={distance}
       min={least}
       max={most}
-      value={Int(family.layers)}
-      on.input={bench.slide(position, value)}
-      on.change={bench.settle()}
-      on.pointerup={bench.settle()}
-      on.pointercancel={bench.settle()}
+      amount={family.layers}
+      on.slide={bench.slide(position, value)}
+      on.rest={bench.end_slide()}
     />
     <p>
       <span class="share">{describe(crystal, position, share)}</span>

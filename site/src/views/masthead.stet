@@ -13,7 +13,7 @@ pub view Masthead() {
         class="ghost icon"
         aria-label="Undo"
         data-tip="Undo"
-        disabled={not bench.history.can_undo()}
+        disabled={not bench.can_undo}
         on.click={bench.step_back()}
       >
         <Icon name={icons.undo_2}/>
@@ -22,7 +22,7 @@ pub view Masthead() {
         class="ghost icon"
         aria-label="Redo"
         data-tip="Redo"
-        disabled={not bench.history.can_redo()}
+        disabled={not bench.can_redo}
         on.click={bench.step_forward()}
       >
         <Icon name={icons.redo_2}/>

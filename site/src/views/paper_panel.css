@@ -2,7 +2,7 @@
 .paper { gap: 0.6rem; scrollbar-gutter: stable }
 header, .settings { display: flex; align-items: center; justify-content: space-between; gap: 0.75rem }
 .settings { color: var(--muted-foreground); font-size: 0.85rem }
-.settings [type=range] { flex: 1; min-width: 0 }
+.sizer { flex: 1; min-width: 0 }
 .settings label { flex: none; color: inherit; font: inherit; white-space: nowrap }
 .switches { flex-wrap: wrap; justify-content: start; gap: 0.4rem 1rem }
 .size { min-width: 9rem; text-align: end; font-variant-numeric: tabular-nums }

@@ -8,6 +8,7 @@ import ../paper/sheet { Sheet }
 import ../paper/tab { least_depth }
 import ../printing
 import ./sheets { SheetView }
+import ./slider { Slider }
 
 pub view PaperPanel() {
   <section class="drawer paper" aria-label="Paper model">
@@ -35,14 +36,14 @@ pub view PaperPanel() {
 
 view Settings(pattern: Net) {
   <div class="settings">
-    <input
-      type="range"
+    <Slider
+      class="sizer"
       aria-label="Model size"
       min="30"
       max="160"
       step="5"
-      value={Int(printing.size)}
-      on.input={printing.set_size(value)}
+      amount={printing.size}
+      on.slide={printing.set_size(value)}
     />
     <span class="size">"{printing.size} mm from tip to tip"</span>
   </div>

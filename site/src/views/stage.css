@@ -22,7 +22,7 @@ h2 { margin: 0; font: 400 2rem/1.15 var(--font-heading) }
 .unclosed { display: grid; justify-items: center; gap: 0.9rem; max-width: 24rem; margin: auto }
 .unclosed p { margin: 0; color: var(--muted-foreground) }
 .fold { min-width: 5.8rem }
-.toolbar input { flex: 0 1 9rem; min-width: 3rem }
+.unfolder { flex: 0 1 9rem; min-width: 3rem }
 
 /* Between three drawers, the usual titles still fit on one line. */
 @media (width >= 70rem) {

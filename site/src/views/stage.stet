@@ -6,6 +6,7 @@ import ../crystal/caption { Caption }
 import ../crystal/solid { Solid }
 import ../turntable
 import ./naming { NameDialog }
+import ./slider { Slider }
 import ./specimen { Specimen }
 
 pub view Stage() {
@@ -75,12 +76,12 @@ view Toolbar() {
       <Icon name={icons.origami}/>
       if turntable.is_opening { "Fold up" } else { "Unfold" }
     </button>
-    <input
-      type="range"
+    <Slider
+      class="unfolder"
       aria-label="How far unfolded"
       max={turntable.flat}
-      value={turntable.unfolded}
-      on.input={turntable.unfold_by_hand(value)}
+      amount={turntable.unfolded}
+      on.slide={turntable.unfold_by_hand(value)}
     />
   </div>
 }
