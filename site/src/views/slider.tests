@@ -1,5 +1,5 @@
 // What a finger, the mouse and the keys do to the page's sliders, and to Undo.
-import test_tabs { BrowserTab, css, open_blank_tab, wait }
+import test_tabs { BrowserTab, css, open_blank_tab, open_tab, wait }
 
 with test_tabs
 
@@ -173,4 +173,43 @@ test "a tap or a sideways drag sets any slider, even after a scroll, and so does
   expect tab.value(slider) == least
   tab.press_in(slider, "end")
   expect tab.value(slider) == tab.attribute(slider, "max")
+}
+
+fn hold(tab: BrowserTab, key: Str, repeats: Int) {
+  tab.key_down(key)
+  for _ in 0..repeats { tab.key_repeat(key) }
+}
+
+test "a key that's held to a slider's end is one step, and the crystals before it are still there" {
+  set_time_limit(5m)
+  tab = open_tab("/")
+  tab.set_frame_rate(2)
+  tab.click("Name this crystal")
+  tab.type("Name", "Mine")
+  tab.click("Save")
+  tab.click("Garnet")
+  tab.focus("Distance of trapezohedron 211")
+  hold(tab, "right", 204)
+  expect distances(tab)[1] == "at 2.45"
+  for _ in 0..10 { tab.key_repeat("right") }
+  tab.key_up("right")
+  expect distances(tab)[1] == "at 2.50"
+  tab.click("Undo")
+  expect distances(tab)[1] == "at 1.05" and tab.texts(css(".stage h2")) == ["Garnet"]
+  tab.click("Undo")
+  expect tab.texts(css(".stage h2")) == ["Mine"]
+  tab.click("Redo")
+  tab.click("Redo")
+  expect distances(tab)[1] == "at 2.50" and tab.is_disabled("Redo")
+}
+
+test "separate presses of a key are separate steps" {
+  tab = open_tab("/")
+  for _ in 0..3 { tab.press_in(octahedron, "right") }
+  expect tab.value(octahedron) == "143" and distances(tab)[1] == "at 1.38"
+  tab.click("Undo")
+  expect tab.value(octahedron) == "142" and distances(tab)[1] == "at 1.37"
+  tab.click("Undo")
+  tab.click("Undo")
+  expect tab.texts(css(".stage h2")) == ["Fluorite"] and tab.is_disabled("Undo")
 }
