@@ -1,4 +1,5 @@
 // What a finger, the mouse and the keys do to the page's sliders, and to Undo.
+import random
 import test_tabs { BrowserTab, css, open_blank_tab, open_tab, wait }
 
 with test_tabs
@@ -212,4 +213,113 @@ test "separate presses of a key are separate steps" {
   tab.click("Undo")
   tab.click("Undo")
   expect tab.texts(css(".stage h2")) == ["Fluorite"] and tab.is_disabled("Undo")
+}
+
+fn layers(tab: BrowserTab) -> List<Text> { sliders[..2].map(it => tab.value(it)) }
+
+const keys = ["left", "right", "up", "down", "home", "end"]
+
+// Holds any key on either family's slider, perhaps with another pressed meanwhile, and ends by
+// letting go or by leaving the slider.
+fn hold_at_random(tab: BrowserTab, edit rng: random.Rng) {
+  (key, meanwhile) = (keys[rng.below(6)], (keys[..] + ["shift"])[rng.below(7)])
+  tab.focus(sliders[rng.below(2)])
+  hold(tab, key, rng.below(3))
+  if meanwhile != key and rng.chance(0.4) { tab.press(meanwhile) }
+  for _ in 0..rng.below(3) { tab.key_repeat(key) }
+  match rng.below(4) {
+    0 => tab.press("tab")
+    1 => tab.click(css("h1"))
+    else => {}
+  }
+
+  tab.key_up(key)
+}
+
+test "however a key is held, it's one step if it changes the crystal, and else none" {
+  set_time_limit(120s)
+  var rng = random.new(each(0..4))
+  tab = open_tab("/")
+  tab.set_frame_rate(2)
+  var crystals = List.filled(1, layers(tab)), now = 0
+  for _ in 0..40 {
+    match rng.below(5) {
+      0 => {
+        tab.press("ctrl+z")
+        now = max(now - 1, 0)
+      }
+      1 => {
+        tab.press("ctrl+shift+z")
+        now = min(now + 1, crystals.size - 1)
+      }
+      else => {
+        hold_at_random(tab, edit rng)
+        if layers(tab) != crystals[now] {
+          now += 1
+          crystals.truncate(now)
+          crystals.push(layers(tab))
+        }
+      }
+    }
+
+    expect layers(tab) == crystals[now]
+    expect (tab.is_enabled("Undo"), tab.is_enabled("Redo")) == (now > 0, now < crystals.size - 1)
+  }
+
+  for earlier in reverse crystals[..now] {
+    tab.click("Undo")
+    expect layers(tab) == earlier
+  }
+
+  expect tab.is_disabled("Undo")
+}
+
+test "so is each other key that moves a slider" {
+  tab = open_tab("/")
+  tab.set_frame_rate(2)
+  tab.focus(octahedron)
+  for key in ["pageup", "pagedown"] {
+    hold(tab, key, 2)
+    tab.key_up(key)
+    expect tab.value(octahedron) != "140"
+    tab.press("ctrl+z")
+    expect tab.value(octahedron) == "140" and tab.is_disabled("Undo")
+  }
+}
+
+test "a press that changes nothing is no step, and takes nothing from Redo" {
+  tab = open_tab("/?crystal=oh.cube.violet.1_0_0_15.1_1_1_140")
+  for button in ["Green", "Undo"] { tab.click(button) }
+  tab.press_in("Distance of cube 100", "left")
+  expect tab.is_disabled("Undo") and tab.is_enabled("Redo")
+}
+
+test "a key's net is the full one, while it's held and after" {
+  tab = open_tab("/")
+  tab.click("Garnet")
+  tab.focus("Distance of trapezohedron 211")
+  hold(tab, "right", 2)
+  held = tab.attribute(css(".preview .cuts"), "d")
+  tab.key_up("right")
+  expect tab.attribute(css(".preview .cuts"), "d") == held
+  wait(1s)
+  tab.reload()
+  expect tab.attribute(css(".preview .cuts"), "d") == held
+}
+
+test "two fingers that drag two sliders at once make at most a step each" {
+  set_time_limit(120s)
+  tab = open_phone()
+
+  // This brings both into sight, so that the page doesn't move under the first finger.
+  tab.focus(octahedron)
+  for i, slider in sliders[..2] { tab.finger_down(slider, 150, 12, finger: i + 1) }
+  for x in [180.0, 210.0] {
+    for i, slider in sliders[..2] { tab.finger_move(slider, x, 12, finger: i + 1) }
+  }
+
+  for finger in [1, 2] { tab.finger_up(finger: finger) }
+  expect layers(tab) == ["97", "168"]
+  for _ in 0..2 { tab.press("ctrl+z") }
+  expect layers(tab) == ["60", "140"] and tab.is_disabled("Undo")
 }
