@@ -72,9 +72,9 @@ const sliders = ["Distance of cube 100", octahedron, "How far unfolded", "Model 
 
 data Swipe { along: F64, right: F64, down: F64 }
 
-// They go up and down in turn, so that the slider stays in sight.
+// The first lifts the slider well clear of the window's foot, and the rest go down and up in turn.
 const swipes = [
-  Swipe { along: 0.02, right: 0.0, down: -90.0 },
+  Swipe { along: 0.02, right: 0.0, down: -150.0 },
   Swipe { along: 0.5, right: 0.0, down: 90.0 },
   Swipe { along: 0.35, right: 40.0, down: -90.0 },
   Swipe { along: 0.98, right: -40.0, down: 90.0 },
