@@ -18,7 +18,9 @@ var history = undo.History<Recipe>.new(max_steps: 200)
 // Undo, which isn't recorded until its end, since it may yet be put back.
 var before_slide: Recipe? = none
 
-pub live is_sliding = @before_slide is not none
+// Whether a family is on the move. One that a key is moving rests between its repeats.
+pub var is_moving = false
+
 pub live can_undo = @before_slide is not none or @history.can_undo()
 pub live can_redo = @before_slide is none and @history.can_redo()
 
@@ -59,6 +61,9 @@ pub fn slide(position: Int, layers: Int) {
   move_family(position, layers)
 }
 
+// The slide goes on, as the same step.
+pub fn pause_slide() { @is_moving = false }
+
 // A slider that ends where it began is no step, and leaves Redo as it was.
 pub fn end_slide() {
   if @before_slide == @crystal { @before_slide = none }
@@ -68,6 +73,7 @@ pub fn end_slide() {
 fn move_family(position: Int, layers: Int) {
   if layers == @crystal.families[position].layers { return }
   if @before_slide is none { @before_slide = @crystal }
+  @is_moving = true
   @crystal.set_layers(position, layers)
 }
 
@@ -76,6 +82,7 @@ pub fn pick(position: Int?) { @picked = position }
 // Ends whatever refers to a family by its position, since the next change may move or remove it.
 pub fn settle() {
   if @before_slide.take() is some(before) { @history.record(before) }
+  @is_moving = false
   @playing = none
   @picked = none
 }

@@ -11,7 +11,7 @@ pub var is_tinted = true
 pub var is_side_in = false
 
 // While a family is moving, a draft keeps up with it, and jumps about less.
-pub live pattern = bench.model.map(model => Net(model, @size, is_draft: bench.is_sliding))
+pub live pattern = bench.model.map(model => Net(model, @size, is_draft: bench.is_moving))
 pub live sheets = @pattern.map(it => it.as_printed(@is_side_in)) else []
 pub live title = bench.model.map(model => Caption(bench.crystal, model).title) else ""
 

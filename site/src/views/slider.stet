@@ -3,7 +3,7 @@
 
 type Finger = off | landed | moving | scrolling
 
-// `on.slide` hears each new value, and `on.rest` hears when the slider has been let go.
+// `on.slide` hears each new value, and `on.rest` hears the end of a drag, a tap or a key's move.
 pub view Slider(amount: Int, on.slide: Int, on.rest, ...input) {
   var finger = Finger.off
 
