@@ -62,19 +62,23 @@ class Tab:
 
 def check_print_button(tab):
     tab.run("window.print = () => { window.prints = (window.prints ?? 0) + 1 }")
-    tab.run("[...document.querySelectorAll('button')].find(it => it.textContent == 'Print').click()")
+    press(tab, "Print")
     tab.wait_for("window.prints == 1")
 
 
-def check_pages(tab, size, sheets):
+def set_size(tab, size, sheets):
     tab.run(f"""{{
         const slider = document.querySelector('[aria-label="Model size"]')
         slider.value = {size}
         slider.dispatchEvent(new Event('input', {{ bubbles: true }}))
     }}""")
     tab.wait_for(f"document.querySelectorAll('.printout svg').length == {sheets}")
+
+
+def check_pages(tab, size, sheets, **options):
+    set_size(tab, size, sheets)
     for paper, (width, height) in PAPERS.items():
-        reply = tab.ask("Page.printToPDF", paperWidth=width / 25.4, paperHeight=height / 25.4)
+        reply = tab.ask("Page.printToPDF", paperWidth=width / 25.4, paperHeight=height / 25.4, **options)
         pdf = base64.b64decode(reply["data"])
         pages = len(re.findall(rb"/Type\s*/Page\b", pdf))
         assert pages == sheets, f"{sheets} sheets took {pages} pages of {paper}"
@@ -101,7 +105,7 @@ def check_line(tab, selector, is_dashed, is_dark):
 
 def check_printed_side_in(tab):
     """The instructions have to clear the ruler in whatever font a device has, however wide."""
-    tab.run("[...document.querySelectorAll('label')].find(it => it.textContent == 'Printed side in').click()")
+    press(tab, "Printed side in")
     tab.wait_for("document.querySelector('.printout').textContent.includes('toward you')")
     for font in ["serif", "sans-serif", "monospace"]:
         steps, ruler = tab.run(f"""{{
@@ -112,6 +116,26 @@ def check_printed_side_in(tab):
         assert steps["width"] > 0 and steps["right"] < ruler["left"], (font, steps, ruler)
 
 
+def visit(tab, address):
+    tab.run("window.isLeft = true")
+    tab.ask("Page.navigate", url=address)
+    tab.wait_for("!window.isLeft && document.readyState == 'complete' && document.querySelector('.printout')")
+
+
+def press(tab, name):
+    tab.run(f"""[...document.querySelectorAll('button, label')]
+        .find(it => (it.ariaLabel ?? it.textContent) == {json.dumps(name)}).click()""")
+
+
+def check_landscape(tab, site):
+    visit(tab, site)
+    press(tab, "Garnet")
+    check_pages(tab, size=160, sheets=3, landscape=True)
+    press(tab, "Printed side in")
+    tab.wait_for("document.querySelector('.printout').textContent.includes('toward you')")
+    check_pages(tab, size=160, sheets=3, landscape=True)
+
+
 def main():
     files = functools.partial(QuietFiles, directory=os.environ["SITE"])
     server = http.server.ThreadingHTTPServer(("127.0.0.1", 0), files)
@@ -119,9 +143,8 @@ def main():
     with tempfile.TemporaryDirectory(ignore_cleanup_errors=True) as profile:
         tab = Tab(profile)
         try:
-            cube = f"http://127.0.0.1:{server.server_port}/?crystal=oh.cube.violet.1_0_0_60"
-            tab.ask("Page.navigate", url=cube)
-            tab.wait_for("document.readyState == 'complete' && document.querySelector('.printout')")
+            site = f"http://127.0.0.1:{server.server_port}/"
+            visit(tab, f"{site}?crystal=oh.cube.violet.1_0_0_60")
             check_line(tab, ".specimen .seen-edges", is_dashed=False, is_dark=False)
             check_line(tab, ".specimen .hidden-edges", is_dashed=True, is_dark=False)
             check_print_button(tab)
@@ -132,6 +155,8 @@ def main():
             check_line(tab, ".printout .folds", is_dashed=True, is_dark=True)
             check_printed_side_in(tab)
             check_pages(tab, size=160, sheets=3)
+            tab.ask("Emulation.setEmulatedMedia", media="")
+            check_landscape(tab, site)
         finally:
             tab.close()
 
