@@ -1,9 +1,10 @@
 #!/usr/bin/env python3
 """Prints the built page from Chromium, to check what a page test can't see."""
-import base64, functools, http.server, json, os, re
+import base64, functools, http.server, itertools, json, os, re
 import shutil, subprocess, tempfile, threading, time, zlib
 
 PAPERS = {"A4": (210, 297), "US Letter": (215.9, 279.4)}
+POINT = 25.4 / 72  # In millimeters.
 
 
 class QuietFiles(http.server.SimpleHTTPRequestHandler):
@@ -75,14 +76,47 @@ def set_size(tab, size, sheets):
     tab.wait_for(f"document.querySelectorAll('.printout svg').length == {sheets}")
 
 
-def check_pages(tab, size, sheets, **options):
+def check_pages(tab, size, sheets):
+    """Whatever is chosen in the print dialog, each sheet is one upright page, and there's no other."""
     set_size(tab, size, sheets)
-    for paper, (width, height) in PAPERS.items():
-        reply = tab.ask("Page.printToPDF", paperWidth=width / 25.4, paperHeight=height / 25.4, **options)
+    for paper, landscape, backgrounds in itertools.product(PAPERS, [False, True], [False, True]):
+        width, height = PAPERS[paper]
+        choice = f"{paper} in {'landscape' if landscape else 'portrait'}"
+        reply = tab.ask(
+            "Page.printToPDF",
+            paperWidth=width / 25.4,
+            paperHeight=height / 25.4,
+            landscape=landscape,
+            printBackground=backgrounds,
+        )
         pdf = base64.b64decode(reply["data"])
-        pages = len(re.findall(rb"/Type\s*/Page\b", pdf))
-        assert pages == sheets, f"{sheets} sheets took {pages} pages of {paper}"
-        assert abs(scale_of(pdf) - 1) < 0.001, f"{paper} is printed at {scale_of(pdf):.0%}"
+        pages = pages_of(pdf)
+        for page_width, page_height, _ in pages:
+            assert abs(page_width - width) + abs(page_height - height) < 1, f"{choice} isn't upright"
+        assert len(pages) == sheets, f"{sheets} sheets took {len(pages)} pages of {choice}"
+        assert abs(scale_of(pdf) - 1) < 0.001, f"{choice} is printed at {scale_of(pdf):.0%}"
+        for page in pages:
+            check_whole_sheet(choice, *page)
+
+
+def pages_of(pdf):
+    """Each page's width and height in millimeters, and its drawing."""
+    pages = []
+    for width, height, number in re.findall(rb"/MediaBox \[0 0 (\S+) (\S+)\].*?/Contents (\d+)", pdf, re.S):
+        drawing = re.search(rb"\n%s 0 obj.*?stream\n(.*?)\nendstream" % number, pdf, re.S)[1]
+        pages.append((float(width) * POINT, float(height) * POINT, zlib.decompress(drawing)))
+    return pages
+
+
+def check_whole_sheet(choice, width, height, drawing):
+    """The ruler is drawn in the sheet's own units, so it gives the whole sheet's place and size."""
+    dot = float(drawing.split()[0]) * POINT
+    rulers = re.findall(rb"(\S+) 0 0 \S+ (\S+) (\S+) cm\n[^Q]*?136 244.5 m\n136 246.5 l\n186 246.5 l", drawing)
+    assert len(rulers) == 1, f"a page of {choice} has {len(rulers)} rulers"
+    unit, left, top = (float(it) * dot for it in rulers[0])
+    assert abs(50 * unit - 50) < 0.05, f"the ruler on {choice} measures {50 * unit} mm"
+    margins = [left - 2, top - 2, width - (left + 188), height - (top + 248)]
+    assert min(margins) > 9.5, f"the sheet on {choice} has margins of {margins} mm"
 
 
 def scale_of(pdf):
@@ -127,13 +161,13 @@ def press(tab, name):
         .find(it => (it.ariaLabel ?? it.textContent) == {json.dumps(name)}).click()""")
 
 
-def check_landscape(tab, site):
+def check_both_sides(tab, site):
     visit(tab, site)
     press(tab, "Garnet")
-    check_pages(tab, size=160, sheets=3, landscape=True)
+    check_pages(tab, size=160, sheets=3)
     press(tab, "Printed side in")
     tab.wait_for("document.querySelector('.printout').textContent.includes('toward you')")
-    check_pages(tab, size=160, sheets=3, landscape=True)
+    check_pages(tab, size=160, sheets=3)
 
 
 def main():
@@ -156,7 +190,7 @@ def main():
             check_printed_side_in(tab)
             check_pages(tab, size=160, sheets=3)
             tab.ask("Emulation.setEmulatedMedia", media="")
-            check_landscape(tab, site)
+            check_both_sides(tab, site)
         finally:
             tab.close()
 
