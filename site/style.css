@@ -78,7 +78,7 @@
   .angles { --stage-height: 0px }
 }
 
-@page { margin: 10mm }
+@page { size: portrait; margin: 10mm }
 
 @media print {
   :root, body { color-scheme: light !important; background: white }
