@@ -150,6 +150,15 @@ def check_printed_side_in(tab):
         assert steps["width"] > 0 and steps["right"] < ruler["left"], (font, steps, ruler)
 
 
+def check_usual_instructions(tab):
+    steps, ruler = tab.run("""{
+        document.documentElement.style.setProperty('--font-heading', 'DejaVu Serif');
+        [...document.querySelector('.printout .legend').children].slice(1, 3)
+            .map(it => it.getBoundingClientRect().toJSON())
+    }""")
+    assert steps["right"] < ruler["left"], "in DejaVu Serif, the instructions run into the ruler"
+
+
 def visit(tab, address):
     tab.run("window.isLeft = true")
     tab.ask("Page.navigate", url=address)
@@ -187,6 +196,7 @@ def main():
             tab.ask("Emulation.setEmulatedMedia", media="print")
             check_line(tab, ".printout .cuts", is_dashed=False, is_dark=True)
             check_line(tab, ".printout .folds", is_dashed=True, is_dark=True)
+            check_usual_instructions(tab)
             check_printed_side_in(tab)
             check_pages(tab, size=160, sheets=3)
             tab.ask("Emulation.setEmulatedMedia", media="")
