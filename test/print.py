@@ -5,6 +5,9 @@ import shutil, subprocess, tempfile, threading, time, zlib
 
 PAPERS = {"A4": (210, 297), "US Letter": (215.9, 279.4)}
 POINT = 25.4 / 72  # In millimeters.
+FONTS = ["DejaVu Serif", "Liberation Serif", "Liberation Sans Narrow", "serif", "sans-serif", "monospace"]
+FOLD_BACK = "Cut the solid lines and fold the dashed ones back. Glue each tab under the edge with its number."
+FOLD_TOWARD_YOU = "Cut the solid lines. Fold the dashed ones toward you. Glue each tab inside the edge with its number."
 
 
 class QuietFiles(http.server.SimpleHTTPRequestHandler):
@@ -137,26 +140,25 @@ def check_line(tab, selector, is_dashed, is_dark):
     assert (dashes != "none") == is_dashed, (selector, dashes)
 
 
-def check_printed_side_in(tab):
-    """The instructions have to clear the ruler in whatever font a device has, however wide."""
-    press(tab, "Printed side in")
-    tab.wait_for("document.querySelector('.printout').textContent.includes('toward you')")
-    for font in ["serif", "sans-serif", "monospace"]:
-        steps, ruler = tab.run(f"""{{
+def check_legend(tab, instructions):
+    """In whatever font a device has, each part of a sheet's foot is on the sheet, and in the clear."""
+    tab.wait_for(f"document.querySelector('.printout').textContent.includes({json.dumps(instructions)})")
+    for font in FONTS:
+        sheet, net, *parts = tab.run(f"""{{
             document.documentElement.style.setProperty('--font-heading', '{font}');
-            [...document.querySelector('.printout .legend').children].slice(1, 3)
-                .map(it => it.getBoundingClientRect().toJSON())
+            const svg = document.querySelector('.printout svg');
+            [svg, ...svg.querySelectorAll('.cuts, .legend > *')]
+                .map(it => ({{ ...it.getBoundingClientRect().toJSON(), name: it.textContent || it.classList[0] }}))
         }}""")
-        assert steps["width"] > 0 and steps["right"] < ruler["left"], (font, steps, ruler)
+        for part in parts:
+            assert sheet["left"] < part["left"] < part["right"] < sheet["right"], (font, part, sheet)
+            assert net["bottom"] < part["top"] < part["bottom"] < sheet["bottom"], (font, part, sheet)
 
-
-def check_usual_instructions(tab):
-    steps, ruler = tab.run("""{
-        document.documentElement.style.setProperty('--font-heading', 'DejaVu Serif');
-        [...document.querySelector('.printout .legend').children].slice(1, 3)
-            .map(it => it.getBoundingClientRect().toJSON())
-    }""")
-    assert steps["right"] < ruler["left"], "in DejaVu Serif, the instructions run into the ruler"
+        # The ruler's own label sits inside it.
+        title, steps, *ruler = parts
+        for one, other in [(title, steps), *itertools.product([title, steps], ruler)]:
+            is_clear = one["right"] < other["left"] or one["bottom"] < other["top"]
+            assert is_clear, f"in {font}, '{one['name']}' runs into '{other['name']}'"
 
 
 def visit(tab, address):
@@ -170,13 +172,14 @@ def press(tab, name):
         .find(it => (it.ariaLabel ?? it.textContent) == {json.dumps(name)}).click()""")
 
 
-def check_both_sides(tab, site):
-    visit(tab, site)
-    press(tab, "Garnet")
-    check_pages(tab, size=160, sheets=3)
-    press(tab, "Printed side in")
-    tab.wait_for("document.querySelector('.printout').textContent.includes('toward you')")
-    check_pages(tab, size=160, sheets=3)
+def check_both_sides(tab, size, sheets):
+    for instructions in [FOLD_BACK, FOLD_TOWARD_YOU]:
+        set_size(tab, size, sheets)
+        tab.ask("Emulation.setEmulatedMedia", media="print")
+        check_legend(tab, instructions)
+        tab.ask("Emulation.setEmulatedMedia", media="")
+        check_pages(tab, size, sheets)
+        press(tab, "Printed side in")
 
 
 def main():
@@ -196,11 +199,12 @@ def main():
             tab.ask("Emulation.setEmulatedMedia", media="print")
             check_line(tab, ".printout .cuts", is_dashed=False, is_dark=True)
             check_line(tab, ".printout .folds", is_dashed=True, is_dark=True)
-            check_usual_instructions(tab)
-            check_printed_side_in(tab)
-            check_pages(tab, size=160, sheets=3)
-            tab.ask("Emulation.setEmulatedMedia", media="")
-            check_both_sides(tab, site)
+            check_both_sides(tab, size=160, sheets=3)
+            visit(tab, site)
+            check_both_sides(tab, size=80, sheets=1)
+            assert tab.run("document.querySelector('.tally').textContent") == "1 piece and 23 tabs, on 1 sheet"
+            press(tab, "Garnet")
+            check_both_sides(tab, size=160, sheets=3)
         finally:
             tab.close()
 
