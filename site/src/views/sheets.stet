@@ -71,16 +71,14 @@ view Legend(number: Int, count: Int) {
       <tspan>{printing.title}</tspan>
       {printing.after_title(printing.size, number, count)}
     </text>
-    if printing.is_side_in {
-      // This line is given its length, since in a wide font it would run into the ruler.
-      <text y="246.5" textLength="126" lengthAdjust="spacingAndGlyphs">
+    // This line is given its length, since in a wide font it would run into the ruler.
+    <text y="246.5" textLength="126" lengthAdjust="spacingAndGlyphs">
+      if printing.is_side_in {
         "Cut the solid lines. Fold the dashed ones toward you. Glue each tab inside the edge with its number."
-      </text>
-    } else {
-      <text y="246.5">
+      } else {
         "Cut the solid lines and fold the dashed ones back. Glue each tab under the edge with its number."
-      </text>
-    }
+      }
+    </text>
     <path class="ruler" d="M136,244.5v2h50v-2"/>
     <text x="161" y="245" text-anchor="middle">"50 mm"</text>
   </g>
