@@ -182,6 +182,28 @@ def check_both_sides(tab, size, sheets):
         press(tab, "Printed side in")
 
 
+def fail_to_keep(tab):
+    tab.run("Storage.prototype.setItem = () => { throw new DOMException('full', 'QuotaExceededError') }")
+    press(tab, "Green")
+    tab.wait_for("!document.querySelector('[aria-label=\"Keep on the shelf\"]').disabled")
+    press(tab, "Keep on the shelf")
+    wait_to_see(tab, "#notices", "Your changes couldn't be saved on this device")
+
+
+def wait_to_see(tab, selector, text):
+    tab.wait_for(f"""[...document.querySelectorAll('{selector}')]
+        .some(it => it.checkVisibility() && it.textContent.includes({json.dumps(text)}))""")
+
+
+def check_failed_keep(tab, site):
+    for mineral, size, sheets in [("Fluorite", 80, 1), ("Garnet", 160, 3)]:
+        visit(tab, site)
+        press(tab, mineral)
+        fail_to_keep(tab)
+        check_pages(tab, size, sheets)
+        wait_to_see(tab, "#notices", "couldn't be saved")
+
+
 def main():
     files = functools.partial(QuietFiles, directory=os.environ["SITE"])
     server = http.server.ThreadingHTTPServer(("127.0.0.1", 0), files)
@@ -205,6 +227,7 @@ def main():
             assert tab.run("document.querySelector('.tally').textContent") == "1 piece and 23 tabs, on 1 sheet"
             press(tab, "Garnet")
             check_both_sides(tab, size=160, sheets=3)
+            check_failed_keep(tab, site)
         finally:
             tab.close()
 
