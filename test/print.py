@@ -82,6 +82,7 @@ def set_size(tab, size, sheets):
 def check_pages(tab, size, sheets):
     """Whatever is chosen in the print dialog, each sheet is one upright page, and there's no other."""
     set_size(tab, size, sheets)
+    printed = []
     for paper, landscape, backgrounds in itertools.product(PAPERS, [False, True], [False, True]):
         width, height = PAPERS[paper]
         choice = f"{paper} in {'landscape' if landscape else 'portrait'}"
@@ -91,6 +92,7 @@ def check_pages(tab, size, sheets):
             paperHeight=height / 25.4,
             landscape=landscape,
             printBackground=backgrounds,
+            generateTaggedPDF=False,  # Tags aren't ink, and a page behind a dialog has none.
         )
         pdf = base64.b64decode(reply["data"])
         pages = pages_of(pdf)
@@ -100,6 +102,8 @@ def check_pages(tab, size, sheets):
         assert abs(scale_of(pdf) - 1) < 0.001, f"{choice} is printed at {scale_of(pdf):.0%}"
         for page in pages:
             check_whole_sheet(choice, *page)
+        printed += pages
+    return printed
 
 
 def pages_of(pdf):
@@ -114,7 +118,8 @@ def pages_of(pdf):
 def check_whole_sheet(choice, width, height, drawing):
     """The ruler is drawn in the sheet's own units, so it gives the whole sheet's place and size."""
     dot = float(drawing.split()[0]) * POINT
-    rulers = re.findall(rb"(\S+) 0 0 \S+ (\S+) (\S+) cm\n[^Q]*?136 244.5 m\n136 246.5 l\n186 246.5 l", drawing)
+    ruler = rb"\n(\S+) 0 0 \S+ (\S+) (\S+) cm\n[^Q]*?136 244.5 m\n136 246.5 l\n186 246.5 l"
+    rulers = re.findall(ruler, drawing)
     assert len(rulers) == 1, f"a page of {choice} has {len(rulers)} rulers"
     unit, left, top = (float(it) * dot for it in rulers[0])
     assert abs(50 * unit - 50) < 0.05, f"the ruler on {choice} measures {50 * unit} mm"
@@ -204,6 +209,30 @@ def check_failed_keep(tab, site):
         wait_to_see(tab, "#notices", "couldn't be saved")
 
 
+def check_only_sheets_print(tab, site):
+    """Whatever is on the screen, the pages are just what they'd be without it."""
+    green = f"{site}?crystal=oh.cube.green.1_0_0_60.1_1_1_140"
+    visit(tab, green)
+    plain = check_pages(tab, size=80, sheets=1)
+
+    # Each has a way to bring it up, and then a selector and some words to know it by.
+    extras = [
+        (lambda: tab.ask("Page.setFontSizes", fontSizes={"standard": 32}), "h1", "Cabinet"),
+        (lambda: tab.run("document.body.appendChild(document.createElement('p')).append('Stray')"), "p", "Stray"),
+        (lambda: fail_to_keep(tab), "#notices", "couldn't be saved"),
+        (lambda: press(tab, "Copy link"), "[data-kind]", "link"),
+        (lambda: press(tab, "Name this crystal"), "dialog", "What's it called?"),
+        (lambda: press(tab, "Add a family"), "dialog", "dodecahedron"),
+    ]
+    for shown in [[it] for it in extras] + [extras[:-1]]:
+        visit(tab, green)
+        for bring_up, selector, words in shown:
+            bring_up()
+            wait_to_see(tab, selector, words)
+        assert check_pages(tab, size=80, sheets=1) == plain, f"'{words}' changes what's printed"
+        tab.ask("Page.setFontSizes", fontSizes={"standard": 16})
+
+
 def main():
     files = functools.partial(QuietFiles, directory=os.environ["SITE"])
     server = http.server.ThreadingHTTPServer(("127.0.0.1", 0), files)
@@ -227,6 +256,7 @@ def main():
             assert tab.run("document.querySelector('.tally').textContent") == "1 piece and 23 tabs, on 1 sheet"
             press(tab, "Garnet")
             check_both_sides(tab, size=160, sheets=3)
+            check_only_sheets_print(tab, site)
             check_failed_keep(tab, site)
         finally:
             tab.close()
