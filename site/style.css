@@ -82,6 +82,8 @@
 
 @media print {
   :root, body { color-scheme: light !important; background: white }
-  .cabinet { display: block; height: auto; background: none; color: black }
-  .cabinet > :not(.printout) { display: none !important }
+  /* Only the sheets take up any room. The look pads the body while a notice is showing. */
+  body { padding: 0 !important }
+  .cabinet { display: block; height: auto; min-height: 0; background: none; color: black }
+  body > :not(.cabinet), .cabinet > :not(.printout) { display: none !important }
 }
