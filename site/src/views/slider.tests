@@ -323,3 +323,13 @@ test "two fingers that drag two sliders at once make at most a step each" {
   for _ in 0..2 { tab.press("ctrl+z") }
   expect layers(tab) == ["60", "140"] and tab.is_disabled("Undo")
 }
+
+test "Undo keeps the last 200 steps" {
+  set_time_limit(120s)
+  tab = open_tab("/?crystal=oh.cube.violet.1_1_1_26")
+  tab.set_frame_rate(2)
+  tab.focus(octahedron)
+  for _ in 0..201 { tab.press("right") }
+  for _ in 0..200 { tab.press("ctrl+z") }
+  expect tab.value(octahedron) == "27" and tab.is_disabled("Undo")
+}
