@@ -48,8 +48,9 @@ pub view Families() {
   </section>
 }
 
-const slider_keys =
-  ["ArrowLeft", "ArrowRight", "ArrowUp", "ArrowDown", "PageUp", "PageDown", "Home", "End"]
+const slider_keys = [
+  "ArrowLeft", "ArrowRight", "ArrowUp", "ArrowDown", "PageUp", "PageDown", "Home", "End",
+]
 
 view Row(crystal: Recipe, position: Int, share: Share?) {
   // The slider rests after each repeat of a key, but its slide lasts until no key is held on it.
@@ -97,7 +98,9 @@ view Row(crystal: Recipe, position: Int, share: Share?) {
       on.slide={bench.slide(position, value)}
       on.rest={if @held_keys.is_empty() { bench.end_slide() } else { bench.pause_slide() }}
       on.keydown={if slider_keys.has(event.key) { @held_keys.add(event.key) }}
-      on.keyup={if @held_keys.swap_remove(event.key) and @held_keys.is_empty() { bench.end_slide() }}
+      on.keyup={
+        if @held_keys.swap_remove(event.key) and @held_keys.is_empty() { bench.end_slide() }
+      }
       on.blur={
         if @held_keys.is_empty() { return }
         @held_keys.clear()
