@@ -1,7 +1,6 @@
 import ./code
 import ./lattice { Lattice }
-import ./samples { closed_recipe, cut_cube, sample }
-import ./specimens
+import ./samples { closed_recipe, cut_cube, mineral, sample, solid_of }
 import ./symmetry { Symmetry }
 
 // Each row as its families' positions, its two angles and its count of edges.
@@ -22,7 +21,7 @@ test "a cube's rows give way to an octahedron's" {
 }
 
 test "quartz has 13 rows, and two families can meet at two angles" {
-  model = specimens.all[4].recipe.cut() else panic("quartz is closed")
+  model = solid_of(mineral("Quartz"))
   found = listed(model)
   expect found.size == 13 and rows(model).sum(it => it.edges.size) == 84
   expect found[..3] == ["0-0 60°00′ 120°00′ 6", "0-1 38°13′ 141°47′ 6", "0-1 66°52′ 113°08′ 6"]

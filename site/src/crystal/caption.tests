@@ -1,19 +1,20 @@
 import ./name { Name }
+import ./samples { mineral, solid_of }
 
-fn named(specimen: Int, typed: Str) -> Caption {
-  var crystal = copy specimens.all[specimen].recipe
+fn named(specimen: Str, typed: Str) -> Caption {
+  var crystal = mineral(specimen)
   crystal.name = Name.read(typed) else panic("that's short enough")
-  Caption(crystal, crystal.cut() else panic("a specimen is closed"))
+  Caption(crystal, solid_of(crystal))
 }
 
 test "a name is the title, and the note then has every form that shows" {
-  expect named(4, "Mine") == Caption {
+  expect named("Quartz", "Mine") == Caption {
     title: "Mine",
     note: "A hexagonal prism, 2 rhombohedra, a trigonal trapezohedron and a trigonal dipyramid.",
   }
 
   // Pyrite's octahedron has grown out.
-  expect named(2, "Mine").note == "A pyritohedron."
-  expect named(13, "Mine").note == "6 pinacoids."
-  expect named(4, " ").title == "Quartz"
+  expect named("Pyrite", "Mine").note == "A pyritohedron."
+  expect named("Amazonite", "Mine").note == "6 pinacoids."
+  expect named("Quartz", " ").title == "Quartz"
 }

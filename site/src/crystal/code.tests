@@ -1,7 +1,7 @@
-import ./samples { closed_recipe }
+import ./samples { closed_recipe, mineral }
 import ./specimens
 
-expect write(specimens.all[0].recipe) == "oh.cube.violet.1_0_0_60.1_1_1_140"
+expect write(mineral("Fluorite")) == "oh.cube.violet.1_0_0_60.1_1_1_140"
 
 test "any specimen reads back, in any symmetry and with a slider anywhere" (
   which: u8,

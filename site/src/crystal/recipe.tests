@@ -1,9 +1,9 @@
 import random
 import ./code
-import ./samples { any_axes, closed_recipe, typed_axes }
+import ./samples { any_axes, closed_recipe, each_mineral_name, mineral, typed_axes }
 import ./specimens
 
-fn cut_cube() -> Recipe {
+fn cuboctahedron() -> Recipe {
   var made = Recipe(:oh, :violet)
   made.add(Miller(1, 0, 0), 1.0)
   made.add(Miller(2, 2, 2), 1.155)
@@ -11,14 +11,14 @@ fn cut_cube() -> Recipe {
 }
 
 test "distances become whole layers, and indices are put in lowest terms" {
-  expect cut_cube().families == [
+  expect cuboctahedron().families == [
     Family { facing: Miller(1, 0, 0), layers: 60 },
     Family { facing: Miller(1, 1, 1), layers: 120 },
   ]
 }
 
 test "a family is refused if it's there already, points nowhere, is too steep or is a ninth" {
-  var made = cut_cube()
+  var made = cuboctahedron()
   expect made.add(Miller(-1, 1, 1), 1.0) fails Refusal.repeat(1)
   expect made.add(Miller(0, 0, 0), 1.0) fails Refusal.no_direction
   expect made.add(Miller(1, -10, 0), 1.0) fails Refusal.too_steep
@@ -27,14 +27,14 @@ test "a family is refused if it's there already, points nowhere, is too steep or
 }
 
 test "a family stays within its slider's range" {
-  var made = cut_cube()
+  var made = cuboctahedron()
   made.set_layers(0, -5)
   made.set_layers(1, 5000)
   expect made.families.map(it => Int(it.layers)) == [15, 260]
 }
 
 test "a new symmetry keeps each family's distance" (symmetry: Symmetry) {
-  var made = cut_cube()
+  var made = cuboctahedron()
   made.set_symmetry(symmetry)
   distances = made.families.map(it => made.distance(it.facing, it.layers))
   expect distances[0].is_near(1.0, 0.02) and distances[1].is_near(1.155, 0.02)
@@ -43,9 +43,9 @@ test "a new symmetry keeps each family's distance" (symmetry: Symmetry) {
 // A solid that broke Euler's rule would panic in these two.
 test "every mineral stays closed, with any one slider at any of its stops" {
   set_time_limit(120s)
-  specimen = specimens.all[each(0..specimens.all.size)]
-  for position, it in specimen.recipe.families {
-    var made = copy specimen.recipe
+  crystal = mineral(each_mineral_name())
+  for position, it in crystal.families {
+    var made = copy crystal
     (least, most) = made.range(it.facing)
     for layers in least..=most {
       made.set_layers(position, layers)

@@ -7,7 +7,19 @@ import ./lattice { Lattice, Listed }
 import ./miller { Miller }
 import ./recipe { Recipe }
 import ./solid { Solid }
+import ./specimens
 import ./symmetry { Symmetry, System }
+
+// One of the shelf's minerals.
+pub fn mineral(name: Str) -> Recipe {
+  specimens.all.first_where(it => it.name == name)?.recipe else panic("the shelf has no {name}")
+}
+
+// Runs the rest of a test once for each of the shelf's minerals.
+pub fn each_mineral_name() -> Text { each(specimens.all.map(it => it.name)) }
+
+// Cuts a crystal that's known to be closed.
+pub fn solid_of(crystal: Recipe) -> Solid { crystal.cut() else panic("the crystal is open") }
 
 // A cube of 60 layers, cut by an octahedron of this many.
 pub fn cut_cube(layers: family.Layers) -> Solid {

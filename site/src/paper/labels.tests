@@ -1,6 +1,5 @@
 import vectors { vec2 }
-import ../crystal/samples { sample }
-import ../crystal/specimens
+import ../crystal/samples { each_mineral_name, mineral, sample, solid_of }
 import ../crystal/symmetry { Symmetry }
 import ./gauges { as_seen, ink, shared_area }
 import ./net { Net }
@@ -42,7 +41,7 @@ test "a face's indices are readable, within its lines and clear of its numbers" 
 
 test "so are each mineral's, at every size on the slider" {
   set_time_limit(120s)
-  crystal = specimens.all[each(0..specimens.all.size)].recipe
-  model = crystal.cut() else panic("a specimen is closed")
+  crystal = mineral(each_mineral_name())
+  model = solid_of(crystal)
   for size in 30..=160 by 5 { expect_legible(Net(model, size), crystal.symmetry.system) }
 }

@@ -1,9 +1,8 @@
 // Checks the sheets that are folded with the printed side in.
 import vectors { vec3 }
 import extra/space
-import ../crystal/samples { sample }
+import ../crystal/samples { each_mineral_name, mineral, sample, solid_of }
 import ../crystal/solid { Solid }
-import ../crystal/specimens
 import ../crystal/symmetry { Symmetry, System }
 import ./gauges { ink, shared_area }
 import ./labels
@@ -90,8 +89,8 @@ test "with the printed side in, nothing overlaps, and the tabs, numbers and indi
 }
 
 test "so it is for each mineral, which keeps its hand" {
-  crystal = specimens.all[each(0..specimens.all.size)].recipe
-  model = crystal.cut() else panic("a specimen is closed")
+  crystal = mineral(each_mineral_name())
+  model = solid_of(crystal)
   made = Net(model, each(30, 80, 160))
   backs = made.as_printed(true)
   expect backs.size == made.sheets.size

@@ -2,8 +2,7 @@ import extra/space
 import ../crystal/code
 import ../crystal/family { Family }
 import ../crystal/miller { Miller }
-import ../crystal/samples { cut_cube, sample }
-import ../crystal/specimens
+import ../crystal/samples { cut_cube, each_mineral_name, mineral, sample, solid_of }
 import ../crystal/symmetry { Symmetry }
 import ./gauges { as_seen, ink }
 import ./polygon { Polygon, V2, are_apart }
@@ -18,15 +17,13 @@ test "a cube that's 52 mm from corner to corner has sides of 30 mm" {
 }
 
 test "at 80 mm, each specimen takes at most eight pieces on two sheets, and has no tiny edges" {
-  specimen = specimens.all[each(0..specimens.all.size)]
-  made = Net(specimen.recipe.cut() else panic("a specimen is closed"), 80)
+  made = Net(solid_of(mineral(each_mineral_name())), 80)
   expect made.pieces <= 8 and made.sheets.size <= 2 and made.shortest_edge >= 5.0
 }
 
 test "at 80 mm, fluorite and pyrite are each one piece" {
   (name, tabs) = each(("Fluorite", 23), ("Pyrite", 19))
-  model = specimens.all.first_where(it => it.name == name)?.recipe.cut()
-  made = Net(model else panic("a specimen is closed"), 80)
+  made = Net(solid_of(mineral(name)), 80)
   expect (made.pieces, made.tabs, made.sheets.size) == (1, tabs, 1)
 }
 
@@ -145,12 +142,12 @@ fn measured_short(made: Net) -> Set<Int> {
 
 test "from 80 mm up, no specimen has a short tab or a warning" {
   set_time_limit(120s)
-  specimen = specimens.all[each(0..specimens.all.size)]
-  model = specimen.recipe.cut() else panic("a specimen is closed")
+  name = each_mineral_name()
+  model = solid_of(mineral(name))
   for size in 80..=160 {
     // The slider stops at every fifth size, and a quick draft does for those between.
     made = Net(model, size, is_draft: size % 5 != 0)
-    expect (specimen.name, size, measured_short(made).size) == (specimen.name, size, 0)
+    expect (name, size, measured_short(made).size) == (name, size, 0)
     expect not made.needs_warning()
   }
 }

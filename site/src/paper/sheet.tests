@@ -1,7 +1,6 @@
 // Checks finished sheets as someone with scissors would find them.
-import ../crystal/samples { sample }
+import ../crystal/samples { each_mineral_name, mineral, sample, solid_of }
 import ../crystal/solid { Solid }
-import ../crystal/specimens
 import ../crystal/symmetry { Symmetry }
 import ./gauges { as_seen, nearest_approach, shared_area }
 import ./net { Net }
@@ -116,8 +115,7 @@ test "nothing on a sheet covers anything else, and its pieces are 3 mm apart" (
 
 // The drafts are here because they have more pieces to a sheet.
 test "each specimen's sheets have the right lines, and room for the scissors" {
-  specimen = specimens.all[each(0..specimens.all.size)]
-  model = specimen.recipe.cut() else panic("a specimen is closed")
+  model = solid_of(mineral(each_mineral_name()))
   made = Net(model, each(30, 80, 160), is_draft: each(false, true))
   expect_pieces_apart(model, made)
   for paper in made.sheets { expect_right_lines(paper, model) }

@@ -1,5 +1,5 @@
 import test_tabs { BrowserTab, css, open_blank_tab, open_tab, wait }
-import ../crystal/specimens
+import ../crystal/samples { mineral, solid_of }
 import ../drawing/camera { Camera }
 import ../drawing/picture { Picture }
 import ./reading { expect_points, strokes_of }
@@ -95,7 +95,7 @@ test "the row of quartz's two rhombohedra picks out just their edges, with the h
     :keys => tab.press_in(row(8), "tab")
   }
 
-  model = specimens.all[4].recipe.cut() else panic("quartz is closed")
+  model = solid_of(mineral("Quartz"))
   scale = picture.scale_for(model.corners)
   between = model.edges.filter(
     it => [it.left, it.right].map(face => model.faces[face].facet.family) == [1, 2]

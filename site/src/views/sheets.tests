@@ -3,7 +3,7 @@ import test_tabs { BrowserTab, css, open_tab, wait }
 import vectors { vec2 }
 import ../crystal/code
 import ../crystal/miller { Miller }
-import ../crystal/specimens
+import ../crystal/samples { mineral, solid_of }
 import ../paper/gauges { ink, shared_area }
 import ../paper/mirror { mirrored }
 import ../paper/net { Net }
@@ -15,10 +15,10 @@ with test_tabs
 
 // Opens a mineral at a size, and returns the net that the page should have.
 fn open_mineral(name: Str, size: ModelSize) -> (BrowserTab, Net) {
-  crystal = specimens.all.first_where(it => it.name == name)?.recipe else panic("no such mineral")
+  crystal = mineral(name)
   tab = open_tab("/?crystal={code.write(crystal)}")
   tab.type("Model size", "{size}")
-  (tab, Net(crystal.cut() else panic("a specimen is closed"), size))
+  (tab, Net(solid_of(crystal), size))
 }
 
 fn expect_polygons(tab: BrowserTab, selector: Str, wanted: [List<V2>]) {
@@ -94,7 +94,7 @@ test "Print stops a family that's playing, and has the full net and not the draf
   tab.click("Print")
   wait(1s)
   crystal = code.parse(tab.address().cut('=').1 else "") else panic("the address has the crystal")
-  model = crystal.cut() else panic("a garnet is closed")
+  model = solid_of(crystal)
   expect Net(model, 80).tabs != Net(model, 80, is_draft: true).tabs
   expect_drawn(tab, ".preview .sheet-of-paper", Net(model, 80).sheets[0])
 }

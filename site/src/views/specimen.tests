@@ -1,5 +1,5 @@
 import test_tabs { BrowserTab, css, open_blank_tab, open_tab, wait }
-import ../crystal/specimens
+import ../crystal/samples { mineral, solid_of }
 import ../drawing/camera { Camera }
 import ./reading { expect_points, points_of, strokes_of }
 
@@ -33,10 +33,10 @@ test "a cube has three hidden edges, and labels the three faces that show" {
 
 test "as a mineral is turned, its faces are drawn in place, with dashes for its hidden edges" {
   set_time_limit(120s)
-  specimen = specimens.all[each(3, 4, 13)]
-  model = specimen.recipe.cut() else panic("a specimen is closed")
+  name = each("Sphalerite", "Quartz", "Amazonite")
+  model = solid_of(mineral(name))
   tab = open_still_cube()
-  tab.click(specimen.name)
+  tab.click(name)
   for (keys, turn, tilt) in [(["right", "right"], -2.0, 16.0), (["up", "up"], -2.0, -4.0)] {
     for key in keys { tab.press_in(css(".specimen"), key) }
     drawn = Picture(model, Camera { turn, tilt })
