@@ -1,4 +1,5 @@
 import test_tabs { BrowserTab, css, open_tab, wait }
+import ./views/driving { octahedron }
 
 with test_tabs
 
@@ -12,8 +13,6 @@ test "the page opens on fluorite, and the shelf swaps it for another specimen" {
   expect tab.count(css(".specimen polygon")) == 12 and tab.count(css(".specimen .front")) == 6
   expect tab.texts(css(".shelf [aria-pressed=true]")) == ["Pyrite"]
 }
-
-const octahedron = "Distance of octahedron 111"
 
 test "one slider turns a cube into an octahedron" {
   tab = open_tab("/")

@@ -1,10 +1,11 @@
 import test_tabs { css, open_tab, wait }
+import ./views/driving { octahedron }
 
 with test_tabs
 
 test "a crystal outlasts a reload, and its link opens it in another browser" {
   tab = open_tab("/")
-  tab.type("Distance of octahedron 111", "120")
+  tab.type(octahedron, "120")
   wait(400ms)
   tab.reload()
   tab.click("Green")

@@ -1,12 +1,11 @@
-import test_tabs { BrowserTab, css, open_blank_tab, open_tab, wait }
+import test_tabs { BrowserTab, css, open_tab, wait }
 import ../crystal/samples { mineral, solid_of }
 import ../drawing/camera { Camera }
 import ../drawing/picture { Picture }
+import ./driving { octahedron, open_still }
 import ./reading { expect_points, strokes_of }
 
 with test_tabs
-
-const octahedron = "Distance of octahedron 111"
 
 fn column(tab: BrowserTab, number: Int) -> List<Text> {
   tab.texts(css(".angles td:nth-child({number})"))
@@ -84,10 +83,7 @@ type Way = pointer | finger | keys
 test "the row of quartz's two rhombohedra picks out just their edges, with the hidden ones dashed" {
   set_time_limit(120s)
   way = each(Way.pointer, Way.finger, Way.keys)
-  tab = open_blank_tab()
-  tab.set_reduced_motion(true)
-  if way == :finger { tab.add_touch_screen() }
-  tab.visit("/")
+  tab = open_still(has_touch_screen: way == :finger)
   tab.click("Quartz")
   match way {
     :pointer => tab.hover(row(9))
@@ -155,9 +151,7 @@ test "on a crystal that's unfolded, both sides of each edge are picked out" {
 test "in a window of any shape, the crystal is in sight beside each row that's tabbed to" {
   set_time_limit(120s)
   (width, height) = each((375, 667), (800, 600), (1150, 720), (1280, 800))
-  tab = open_blank_tab()
-  tab.set_reduced_motion(true)
-  tab.visit("/")
+  tab = open_still()
   tab.resize(width, height)
   tab.click("Quartz")
   tab.focus(row(1))
@@ -185,24 +179,19 @@ fn stage_parts() -> List<Text> {
   [css(".stage h2"), css(".specimen"), css(".euler"), "Spin", "Indices", "Unfold"]
 }
 
-fn open_at(width: Int, height: Int) -> BrowserTab {
-  tab = open_blank_tab()
-  tab.set_reduced_motion(true)
-  tab.visit("/")
-  tab.resize(width, height)
-  tab
-}
-
 test "in a small window, the page opens with the title, crystal, counts and buttons in sight" {
   set_time_limit(120s)
   (width, height) = each((1024, 768), (1024, 640), (800, 600))
-  expect_in_sight(open_at(width, height), stage_parts(), height)
+  tab = open_still()
+  tab.resize(width, height)
+  expect_in_sight(tab, stage_parts(), height)
 }
 
 test "at 1024 by 768, they stay in sight with each row that's tabbed to, and back from the paper" {
   set_time_limit(120s)
   (mineral, rows) = each(("Garnet", 3), ("Quartz", 13))
-  tab = open_at(1024, 768)
+  tab = open_still()
+  tab.resize(1024, 768)
   tab.click(mineral)
   tab.focus(css(".angle-table"))
   for number in 1..=rows {

@@ -1,14 +1,9 @@
 import test_tabs { BrowserTab, css, open_tab, wait }
+import ./driving { rename }
 
 with test_tabs
 
 const amethyst = "Améthyste no. 7_b & 50% #2 <Uruguay>"
-
-fn rename(tab: BrowserTab, typed: Str) {
-  tab.click("Name this crystal")
-  tab.type("Name", typed)
-  tab.press("enter")
-}
 
 fn title(tab: BrowserTab) -> Text { tab.texts(css(".stage .title h2")).join("|") }
 
@@ -42,6 +37,14 @@ test "a name is on the page, the shelf and the sheets, and comes back by a reloa
   expect title(tab) == amethyst
   tab.click("Garnet")
   expect title(tab) == "Garnet"
+}
+
+test "the Save button names the crystal and closes the dialog" {
+  tab = open_tab("/")
+  tab.click("Name this crystal")
+  tab.type("Name", "Mine")
+  tab.click("Save")
+  expect title(tab) == "Mine" and tab.count(css("dialog")) == 0
 }
 
 test "a link carries any characters exactly" {

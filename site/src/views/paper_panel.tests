@@ -1,15 +1,9 @@
 import test_tabs { BrowserTab, css, open_blank_tab, open_tab, wait }
+import ../paper/polygon { V2 }
+import ./driving { octahedron }
+import ./reading { points_of }
 
 with test_tabs
-
-const octahedron = "Distance of octahedron 111"
-
-fn corners_of(points: Str) -> List<(F64, F64)> {
-  points.split(' ').list().filter_map(pair => {
-    (x, y) = pair.cut(',')
-    (try x.to_float(), try (try y).to_float())
-  })
-}
 
 test "a cube's net has six squares of the right size, and seven numbered pairs" {
   tab = open_tab("/")
@@ -22,8 +16,8 @@ test "a cube's net has six squares of the right size, and seven numbered pairs" 
   }
 
   expect tab.texts(css(".preview .title")) == ["Cube, 80 mm · sheet 1 of 1"]
-  square = corners_of(tab.attribute(css(".preview .panels polygon:first-child"), "points") else "")
-  expect (square[0].0 - square[1].0).hypot(square[0].1 - square[1].1).is_near(46.19, 0.02)
+  square = points_of(tab, ".preview .panels polygon:first-child", "points")
+  expect (square[0] - square[1]).length().is_near(46.19, 0.02)
   expect (tab.attribute(css(".preview .folds"), "d") else "").bytes.count(it => it == 'M') == 12
   expect (tab.attribute(css(".preview .cuts"), "d") else "").bytes.count(it => it == 'M') == 28
 }
@@ -57,10 +51,9 @@ test "edges that are too short to fold get a warning" {
   expect not tab.is_visible(css(".fiddly"))
 }
 
-fn depth_of(corners: [(F64, F64)]) -> F64 {
-  (x, y) = corners[0]
-  (run, rise) = (corners[1].0 - x, corners[1].1 - y)
-  depths = corners.map(it => (run * (it.1 - y) - rise * (it.0 - x)).abs() / run.hypot(rise))
+fn depth_of(corners: [V2]) -> F64 {
+  fold = corners[1] - corners[0]
+  depths = corners.map(it => fold.cross(it - corners[0]).abs() / fold.length())
   depths.max() else panic("a tab has corners")
 }
 
@@ -76,8 +69,8 @@ fn measure_tabs(tab: BrowserTab) -> (Int, Int) {
         if kind == "edge" { continue }
 
         count += 1
-        points = tab.attribute(css(".preview .glue-tab:nth-child({i + 1})"), "points")
-        if depth_of(corners_of(points else panic("a tab has points"))) < 3.0 { short.add(number) }
+        points = points_of(tab, ".preview .glue-tab:nth-child({i + 1})", "points")
+        if depth_of(points) < 3.0 { short.add(number) }
       }
     }
 

@@ -9,6 +9,7 @@ import ../paper/mirror { mirrored }
 import ../paper/net { Net }
 import ../paper/polygon { Polygon, V2 }
 import ../paper/stencil { ModelSize }
+import ./driving { rename }
 import ./reading { expect_points, number_in, points_of, strokes_of }
 
 with test_tabs
@@ -186,9 +187,7 @@ test "on paper, any name is whole on every sheet, clear of the net, the ruler an
     ("W{" ".repeat(38)}W", 4.2),
   )
   (tab, pattern) = open_mineral("Garnet", 160)
-  tab.click("Name this crystal")
-  tab.type("Name", name)
-  tab.click("Save")
+  rename(tab, name)
   tab.set_printing(true)
   expect pattern.sheets.size > 1
   for number in 1..=pattern.sheets.size {
@@ -251,9 +250,7 @@ test "with the printed side in, each sheet has the widest name and the instructi
   set_time_limit(120s)
   name = "W".repeat(40)
   (tab, _) = open_mineral("Garnet", 160)
-  tab.click("Name this crystal")
-  tab.type("Name", name)
-  tab.click("Save")
+  rename(tab, name)
   tab.click("Printed side in")
   expect tab.texts(css(".tally")) == ["3 pieces and 63 tabs, on 3 sheets"]
   tab.set_printing(true)

@@ -1,10 +1,10 @@
 // What a finger, the mouse and the keys do to the page's sliders, and to Undo.
 import random
 import test_tabs { BrowserTab, css, open_blank_tab, open_tab, wait }
+import ./driving { octahedron, rename }
 
 with test_tabs
 
-const octahedron = "Distance of octahedron 111"
 const fluorite = "/?crystal=oh.cube.violet.1_0_0_60.1_1_1_140"
 
 fn open_phone() -> BrowserTab {
@@ -185,9 +185,7 @@ test "a key that's held to a slider's end is one step, and the crystals before i
   set_time_limit(5m)
   tab = open_tab("/")
   tab.set_frame_rate(2)
-  tab.click("Name this crystal")
-  tab.type("Name", "Mine")
-  tab.click("Save")
+  rename(tab, "Mine")
   tab.click("Garnet")
   tab.focus("Distance of trapezohedron 211")
   hold(tab, "right", 204)

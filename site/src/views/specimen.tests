@@ -1,24 +1,18 @@
-import test_tabs { BrowserTab, css, open_blank_tab, open_tab, wait }
+import test_tabs { BrowserTab, css, open_tab, wait }
 import ../crystal/samples { mineral, solid_of }
 import ../drawing/camera { Camera }
+import ./driving { open_still }
 import ./reading { expect_points, points_of, strokes_of }
 
 with test_tabs
-
-fn open_still_cube() -> BrowserTab {
-  tab = open_blank_tab()
-  tab.set_reduced_motion(true)
-  tab.visit("/")
-  tab.click("Remove octahedron 111")
-  tab
-}
 
 fn edges(tab: BrowserTab, kind: Str) -> Text {
   tab.attribute(css(".specimen .{kind}-edges"), "d") else ""
 }
 
 test "a cube has three hidden edges, and labels the three faces that show" {
-  tab = open_still_cube()
+  tab = open_still()
+  tab.click("Remove octahedron 111")
   expect edges(tab, "hidden").bytes.count(it => it == 'M') == 3
   expect edges(tab, "seen").bytes.count(it => it == 'M') == 9
   expect tab.count(css(".specimen text")) == 0
@@ -35,7 +29,7 @@ test "as a mineral is turned, its faces are drawn in place, with dashes for its 
   set_time_limit(120s)
   name = each("Sphalerite", "Quartz", "Amazonite")
   model = solid_of(mineral(name))
-  tab = open_still_cube()
+  tab = open_still()
   tab.click(name)
   for (keys, turn, tilt) in [(["right", "right"], -2.0, 16.0), (["up", "up"], -2.0, -4.0)] {
     for key in keys { tab.press_in(css(".specimen"), key) }
@@ -69,7 +63,7 @@ test "it spins until it's dragged, and then stays where it's let go" {
 }
 
 test "it waits to be asked before it spins, for someone who prefers less motion" {
-  tab = open_still_cube()
+  tab = open_still()
   at_first = edges(tab, "seen")
   wait(200ms)
   expect edges(tab, "seen") == at_first
