@@ -176,6 +176,84 @@ test "a tap or a sideways drag sets any slider, even after a scroll, and so does
   expect tab.value(slider) == tab.attribute(slider, "max")
 }
 
+test "a whole drag of a slider is one step to undo" {
+  tab = open_tab("/")
+  tab.point_at(octahedron, 60, 10)
+  tab.pointer_down()
+  tab.point_at(octahedron, 90, 10)
+  tab.point_at(octahedron, 250, 10)
+  tab.pointer_up()
+  tab.click("Remove cube 100")
+  expect tab.texts(css(".stage h2")) == ["Octahedron"]
+  tab.click("Undo")
+  expect tab.texts(css(".stage h2")) == ["Cube"]
+  tab.press("ctrl+z")
+  expect tab.value(octahedron) == "140" and tab.is_disabled("Undo")
+  tab.click("Redo")
+  expect tab.texts(css(".stage h2")) == ["Cube"]
+}
+
+const dodecahedron = "Distance of rhombic dodecahedron 110"
+
+// How far a slider's thumb is from its left end, in pixels. The thumb is 16 wide.
+fn thumb_of(tab: BrowserTab, slider: Str) -> F64 {
+  [least, most, now] = [
+    tab.attribute(slider, "min"),
+    tab.attribute(slider, "max"),
+    tab.value(slider),
+  ].filter_map(it => it?.to_float()) else panic("a slider has three numbers")
+  8.0 + (tab.bounding_box(slider).width - 16.0) * (now - least) / (most - least)
+}
+
+test "a slider that's let go where it started leaves the net as it was" {
+  tab = open_tab("/")
+  tab.click("Garnet")
+  (before, thumb) = (tab.texts(css(".tally")), thumb_of(tab, dodecahedron))
+  tab.point_at(dodecahedron, thumb, 10)
+  tab.pointer_down()
+  tab.point_at(dodecahedron, thumb + 30.0, 10)
+  expect tab.texts(css(".tally")) != before
+  tab.point_at(dodecahedron, thumb, 10)
+  tab.pointer_up()
+  expect tab.texts(css(".stage h2")) == ["Garnet"] and tab.texts(css(".tally")) == before
+}
+
+type Gesture = mouse | mouse_let_go_outside | finger | finger_interrupted
+
+test "however and wherever a slide ends, the net is the one that the crystal's link gives" {
+  set_time_limit(120s)
+  tab = open_tab("/")
+  tab.set_frame_rate(2)
+  tab.click("Garnet")
+  start = thumb_of(tab, dodecahedron)
+  for gesture in Gesture.all {
+    for end in [start + 2.0, start] {
+      drag_dodecahedron(tab, gesture, start, start + 30.0, end)
+      tab.click("Copy link")
+      friend = open_tab(tab.address(), browser: "friend")
+      cuts = [tab, friend].map(it => it.attribute(css(".printout svg:first-child .cuts"), "d"))
+      expect (gesture, cuts[0] == cuts[1]) == (gesture, true)
+      friend.close()
+      tab.click("Garnet")
+    }
+  }
+}
+
+fn drag_dodecahedron(tab: BrowserTab, gesture: Gesture, from: F64, by_way_of: F64, to: F64) {
+  if gesture is :mouse | :mouse_let_go_outside {
+    tab.point_at(dodecahedron, from, 10)
+    tab.pointer_down()
+    tab.point_at(dodecahedron, by_way_of, 10)
+    tab.point_at(dodecahedron, to, if gesture == :mouse { 10.0 } else { 200.0 })
+    tab.pointer_up()
+  } else {
+    tab.finger_down(dodecahedron, from, 10)
+    tab.finger_move(dodecahedron, by_way_of, 10)
+    tab.finger_move(dodecahedron, to, 10)
+    if gesture == :finger { tab.finger_up() } else { tab.cancel_touch() }
+  }
+}
+
 fn hold(tab: BrowserTab, key: Str, repeats: Int) {
   tab.key_down(key)
   for _ in 0..repeats { tab.key_repeat(key) }
