@@ -1,4 +1,4 @@
-import test_tabs { BrowserTab, css, open_tab }
+import test_tabs { css, open_tab }
 import ./views/driving { octahedron }
 
 with test_tabs
@@ -39,53 +39,6 @@ test "the steepest faces at their farthest are cut exactly in the browser too" {
   tab = open_tab("/?crystal=d6h.beryl.green.9_8_1_2434")
   expect tab.texts(css(".distance")) == ["at 2.50"]
   expect tab.texts(css(".euler")) == ["14 corners − 36 edges + 24 faces = 2"]
-}
-
-test "the page fits a phone" {
-  tab = open_tab("/")
-  tab.resize(360, 740)
-  tab.click("Quartz")
-  expect not tab.overflows_horizontally(css("html"))
-}
-
-test "in a narrow window, a control that the Tab key reaches isn't left behind the crystal" {
-  tab = open_tab("/")
-  tab.resize(375, 667)
-  tab.focus("Print")
-  while not tab.is_focused("Distance of cube 100") { tab.press("shift+tab") }
-  expect not tab.bounding_box("Distance of cube 100").overlaps(tab.bounding_box(css(".stage")))
-}
-
-// `point_at` fails if anything else is at the point.
-fn expect_focus_in_sight(tab: BrowserTab, window_height: Int) {
-  box = tab.bounding_box(css(":focus"))
-
-  // The net's preview can be taller than the window.
-  (top, bottom) = (max(box.y, 0.0), min(box.y + box.height, F64(window_height)))
-  expect bottom - top >= min(box.height, F64(window_height)) / 2.0
-  if tab.is_focused(css(".specimen")) {
-    tab.point_at(css(":focus"), 0, 0)
-  } else {
-    tab.point_at(css(":focus"), box.width / 2.0, (top + bottom) / 2.0 - box.y)
-  }
-
-  expect tab.bounding_box(css(":focus")) == box
-}
-
-test "in a window of any shape, each of the Tab key's stops is in sight, forward and back" {
-  set_time_limit(120s)
-  (width, height) = each((375, 667), (640, 320), (700, 500), (800, 600), (1280, 800))
-  tab = open_tab("/")
-  tab.set_frame_rate(2)
-  tab.click("Spin")
-  tab.resize(width, height)
-  tab.focus("System")
-  for (key, last) in [("tab", "Zoom in"), ("shift+tab", "System")] {
-    while not tab.is_focused(last) {
-      tab.press(key)
-      expect_focus_in_sight(tab, height)
-    }
-  }
 }
 
 test "clicking and typing at random breaks nothing" {

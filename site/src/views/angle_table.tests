@@ -2,7 +2,7 @@ import test_tabs { BrowserTab, css, open_tab, wait }
 import ../crystal/samples { mineral, solid_of }
 import ../drawing/camera { Camera }
 import ../drawing/picture { Picture }
-import ./driving { octahedron, open_still }
+import ./driving { angle_row, octahedron, open_still }
 import ./reading { expect_points, strokes_of }
 
 with test_tabs
@@ -71,8 +71,6 @@ test "a crystal with many rows has every one of them" {
   expect "{column(tab, 5).filter_map(it => it.to_int()).sum()}" == tab.texts(css(".euler b"))[1]
 }
 
-fn row(number: Int) -> Text { css(".angles tbody tr:nth-child({number})") }
-
 fn picked_count(tab: BrowserTab) -> Int {
   if tab.count(css(".specimen .picked-seen")) == 0 { return 0 }
   ["seen", "hidden"].sum(it => strokes_of(tab, ".specimen .picked-{it}").size / 2)
@@ -86,9 +84,9 @@ test "the row of quartz's two rhombohedra picks out just their edges, with the h
   tab = open_still(has_touch_screen: way == :finger)
   tab.click("Quartz")
   match way {
-    :pointer => tab.hover(row(9))
-    :finger => tab.tap(row(9))
-    :keys => tab.press_in(row(8), "tab")
+    :pointer => tab.hover(angle_row(9))
+    :finger => tab.tap(angle_row(9))
+    :keys => tab.press_in(angle_row(8), "tab")
   }
 
   model = solid_of(mineral("Quartz"))
@@ -116,12 +114,12 @@ test "the row of quartz's two rhombohedra picks out just their edges, with the h
 
 test "the pointer and the focus each take the pick, and the focus has it back when the pointer leaves" {
   tab = open_tab("/")
-  tab.hover(row(1))
+  tab.hover(angle_row(1))
   expect picked_count(tab) == 12
-  tab.focus(row(2))
+  tab.focus(angle_row(2))
   expect picked_count(tab) == 24
   tab.hover(css("h1"))
-  tab.hover(row(1))
+  tab.hover(angle_row(1))
   expect picked_count(tab) == 12
   tab.hover(css("h1"))
   expect picked_count(tab) == 24
@@ -130,7 +128,7 @@ test "the pointer and the focus each take the pick, and the focus has it back wh
 test "a row that goes while it's picked doesn't come back picked" {
   tab = open_tab("/")
   tab.type(octahedron, "100")
-  tab.focus(row(2))
+  tab.focus(angle_row(2))
   expect picked_count(tab) == 12
   tab.press("ctrl+z")
   expect picked_count(tab) == 0
@@ -143,66 +141,7 @@ test "on a crystal that's unfolded, both sides of each edge are picked out" {
   tab.type("How far unfolded", "500")
 
   // The cube's six octagons each have four sides that meet another.
-  tab.hover(row(1))
+  tab.hover(angle_row(1))
   expect tab.count(css(".leaves .picked-seen")) == 6
   expect strokes_of(tab, ".leaves > :nth-child(1 of .picked-seen)").size == 2 * 4
-}
-
-test "in a window of any shape, the crystal is in sight beside each row that's tabbed to" {
-  set_time_limit(120s)
-  (width, height) = each((375, 667), (800, 600), (1150, 720), (1280, 800))
-  tab = open_still()
-  tab.resize(width, height)
-  tab.click("Quartz")
-  tab.focus(row(1))
-  for key in List.filled(12, "tab") + List.filled(12, "shift+tab") {
-    tab.press(key)
-    boxes = [":focus", ".specimen", ".angles thead"].map(it => tab.bounding_box(css(it)))
-    expect boxes.all(it => it.y > -1.0 and it.y + it.height < F64(height + 1))
-    expect not boxes[0].overlaps(boxes[1]) and boxes[0].y > boxes[2].y + boxes[2].height - 1.0
-  }
-
-  expect tab.is_focused(row(1)) and not tab.overflows_horizontally(css(".angle-table"))
-}
-
-// Each part is wholly in the window, and the paper hasn't slid over it.
-fn expect_in_sight(tab: BrowserTab, parts: [Text], window_height: Int) {
-  paper = tab.bounding_box(css(".paper"))
-  for part in parts {
-    box = tab.bounding_box(part)
-    is_inside = box.y > -1.0 and box.y + box.height < F64(window_height + 1)
-    expect (part, is_inside and box.y + box.height < paper.y + 1.0) == (part, true)
-  }
-}
-
-fn stage_parts() -> List<Text> {
-  [css(".stage h2"), css(".specimen"), css(".euler"), "Spin", "Indices", "Unfold"]
-}
-
-test "in a small window, the page opens with the title, crystal, counts and buttons in sight" {
-  set_time_limit(120s)
-  (width, height) = each((1024, 768), (1024, 640), (800, 600))
-  tab = open_still()
-  tab.resize(width, height)
-  expect_in_sight(tab, stage_parts(), height)
-}
-
-test "at 1024 by 768, they stay in sight with each row that's tabbed to, and back from the paper" {
-  set_time_limit(120s)
-  (mineral, rows) = each(("Garnet", 3), ("Quartz", 13))
-  tab = open_still()
-  tab.resize(1024, 768)
-  tab.click(mineral)
-  tab.focus(css(".angle-table"))
-  for number in 1..=rows {
-    tab.press("tab")
-    expect tab.is_focused(row(number))
-    expect_in_sight(tab, stage_parts() + [row(number)], 768)
-  }
-
-  tab.press("tab")
-  expect tab.is_focused("Print")
-  tab.focus("Zoom in")
-  while not tab.is_focused(row(rows)) { tab.press("shift+tab") }
-  expect_in_sight(tab, stage_parts() + [row(rows)], 768)
 }
