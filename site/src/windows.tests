@@ -90,7 +90,7 @@ test "in a small window, the page opens with the title, crystal, counts and butt
   expect_in_sight(tab, stage_parts(), height)
 }
 
-test "at 1024 by 768, they stay in sight with each row that's tabbed to, and back from the paper" {
+test "at 1024 by 768, the whole stage stays in sight as the angles are tabbed to, from either side" {
   set_time_limit(120s)
   (mineral, rows) = each(("Garnet", 3), ("Quartz", 13))
   tab = open_still()

@@ -159,7 +159,10 @@ test "every simple crystal of a high symmetry has the counts that a slow search 
   }
 }
 
-test "so does a simple crystal of any symmetry" (group: Symmetry, seed: u32) {
+test "a simple crystal of any symmetry has the counts that a slow search finds" (
+  group: Symmetry,
+  seed: u32,
+) {
   var rng = random.new(seed)
   expect_counts_agree(group, rng.below(1 << 52))
 }

@@ -39,7 +39,7 @@ test "a face's indices are readable, within its lines and clear of its numbers" 
   expect_legible(Net(sample(group, seed, 4).cut() else return, size, is_draft: true), group.system)
 }
 
-test "so are each mineral's, at every size on the slider" {
+test "each mineral's indices are readable and in the clear, at every size on the slider" {
   set_time_limit(120s)
   crystal = mineral(each_mineral_name())
   model = solid_of(crystal)

@@ -88,7 +88,7 @@ test "with the printed side in, nothing overlaps, and the tabs, numbers and indi
   for i, back in made.as_printed(true) { expect_as_good(back, made.sheets[i], group.system) }
 }
 
-test "so it is for each mineral, which keeps its hand" {
+test "with the printed side in, each mineral keeps its hand, and its sheets are as good" {
   crystal = mineral(each_mineral_name())
   model = solid_of(crystal)
   made = Net(model, each(30, 80, 160))

@@ -95,7 +95,7 @@ test "how far a tab falls short doesn't depend on how the net is laid out" (
   expect_same_depths(sample(group, seed, 6).cut() else return, size)
 }
 
-test "nor does it where a shallower tab makes up for that by a larger number" {
+test "a tab's depth doesn't depend on the layout, even where a shallower one has a larger number" {
   families = [(-2, -1, 1, 3), (0, 1, 2, 4), (-1, 0, 2, 4), (-1, 2, -2, 4), (-1, -1, -2, 4)].map(
     it => { Family { facing: Miller(it.0, it.1, it.2), layers: it.3 } }
   )

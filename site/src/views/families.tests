@@ -19,7 +19,7 @@ test "resting on a family's name dims the other faces" {
   expect tab.count(css(".specimen .dimmed")) == 0
 }
 
-test "so does going to its name with the Tab key" {
+test "going to a family's name with the Tab key dims the other faces" {
   tab = open_tab("/")
   tab.press_in("Distance of cube 100", "tab")
   expect tab.count(css(".specimen .dimmed")) == 6

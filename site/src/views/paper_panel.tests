@@ -199,7 +199,7 @@ fn sheet_in(tab: BrowserTab, within: Str) -> (List<Text?>, List<Text>) {
   (lines, tab.texts(css("{within} text")))
 }
 
-test "the switch changes fluorite's sheet but not its counts, and switching back restores it" {
+test "Printed side in changes fluorite's sheet but not its counts, and switching back restores it" {
   tab = open_tab("/")
   before = sheet_in(tab, ".preview")
   expect not tab.is_checked(side_in) and instructions(tab, ".preview") == [fold_back]
@@ -227,7 +227,7 @@ test "garnet has the same counts and warning whichever side is in" {
   expect tab.texts(css(".tally")) == ["6 pieces and 66 tabs, on 2 sheets"]
 }
 
-test "the switch outlasts other changes, but Undo, links, the shelf and reloads don't carry it" {
+test "Printed side in outlasts other changes, but isn't in Undo, a link, the shelf or a reload" {
   set_time_limit(120s)
   tab = open_tab("/")
   tab.set_frame_rate(2)
@@ -251,7 +251,7 @@ test "the switch outlasts other changes, but Undo, links, the shelf and reloads 
   expect not tab.is_checked(side_in) and instructions(tab, ".preview") == [fold_back]
 }
 
-test "the switch is still on when a net that was lost comes back" {
+test "Printed side in is still on when a net that was lost comes back" {
   tab = open_tab("/")
   tab.click(side_in)
   tab.click("Remove cube 100")
@@ -268,7 +268,7 @@ fn quartz_on_screen(tab: BrowserTab) -> (List<Text?>, List<Text>) {
   (faces.map(it => tab.attribute(it, "points")), tab.texts(css(".angles td")))
 }
 
-test "the switch changes neither the crystal, nor how it unfolds, nor its angles" {
+test "Printed side in changes neither the crystal, nor how it unfolds, nor its angles" {
   set_time_limit(120s)
   tab = open_tab("/")
   tab.click("Spin")
@@ -279,7 +279,7 @@ test "the switch changes neither the crystal, nor how it unfolds, nor its angles
   expect quartz_on_screen(tab) == before and before.0.all(it => it is not none)
 }
 
-test "both switches fit side by side, on a phone and in the narrowest drawer" {
+test "the paper's two switches fit side by side, on a phone and in the narrowest drawer" {
   (width, height) = each((320, 640), (1280, 800))
   tab = open_tab("/")
   tab.resize(width, height)

@@ -350,7 +350,7 @@ test "however a key is held, it's one step if it changes the crystal, and else n
   expect tab.is_disabled("Undo")
 }
 
-test "so is each other key that moves a slider" {
+test "Page Up or Page Down, held on a slider, is one step" {
   tab = open_tab("/")
   tab.set_frame_rate(2)
   tab.focus(octahedron)

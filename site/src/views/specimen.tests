@@ -46,7 +46,7 @@ test "as a mineral is turned, its faces are drawn in place, with dashes for its 
   }
 }
 
-test "it spins until it's dragged, and then stays where it's let go" {
+test "the crystal spins until it's dragged, and then stays where it's let go" {
   tab = open_tab("/")
   at_first = edges(tab, "seen")
   wait(200ms)
@@ -62,7 +62,7 @@ test "it spins until it's dragged, and then stays where it's let go" {
   expect let_go != at_press and edges(tab, "seen") == let_go
 }
 
-test "it waits to be asked before it spins, for someone who prefers less motion" {
+test "the crystal waits to be asked before it spins, for someone who prefers less motion" {
   tab = open_still()
   at_first = edges(tab, "seen")
   wait(200ms)
@@ -72,7 +72,7 @@ test "it waits to be asked before it spins, for someone who prefers less motion"
   expect edges(tab, "seen") != at_first
 }
 
-test "it unfolds by itself, and can be turned back or stopped partway" {
+test "the crystal unfolds by itself, and can be turned back or stopped partway" {
   tab = open_tab("/")
   tab.set_frame_rate(10)
   tab.click("Unfold")
