@@ -22,6 +22,18 @@ test "a damaged link says so" {
   expect tab.texts(css(".stage h2")) == ["Fluorite"]
 }
 
+test "a damaged link stays in the address until the crystal changes" {
+  tab = open_tab("/?crystal=oh.cube.green.1_0")
+  wait(1s)
+  expect tab.texts(css(".stage h2")) == ["Fluorite"]
+  expect tab.address() == "/?crystal=oh.cube.green.1_0"
+  for (button, tint) in [("Green", "green"), ("Undo", "violet")] {
+    tab.click(button)
+    wait(400ms)
+    expect tab.address() == "/?crystal=oh.cube.{tint}.1_0_0_60.1_1_1_140"
+  }
+}
+
 test "a link from before names and own axes opens with the net that it had" {
   tab = open_tab("/?crystal=d4h.anatase.blue.1_0_1_53.0_0_1_39")
   expect tab.texts(css(".stage h2")) == ["Anatase"]

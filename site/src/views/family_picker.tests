@@ -1,6 +1,11 @@
-import test_tabs { css, open_tab }
+import test_tabs { BrowserTab, css, open_tab }
 
 with test_tabs
+
+fn add_indices(tab: BrowserTab, h: Str, k: Str, l: Str) {
+  for (field, text) in [("h", h), ("k", k), ("l", l)] { tab.type(field, text) }
+  tab.click("Add")
+}
 
 test "a suggested family bevels the crystal, and isn't offered again" {
   tab = open_tab("/")
@@ -26,8 +31,7 @@ test "typed indices are refused with a reason, until they're right" {
     ("0", "0", "0", "0 0 0 doesn't face any way. Change one of them."),
     ("0", "-2", "0", "That face belongs to the cube, which you already have."),
   ] {
-    for (field, text) in [("h", h), ("k", k), ("l", l)] { tab.type(field, text) }
-    tab.click("Add")
+    add_indices(tab, h, k, l)
     expect tab.texts(css("form [role=alert]")) == [reason]
   }
 
@@ -35,6 +39,27 @@ test "typed indices are refused with a reason, until they're right" {
   tab.click("Add")
   expect tab.texts(css(".form-name")) == ["Cube", "Octahedron", "Tetrahexahedron"]
   expect tab.texts(css(".family .barred")) == ["2"]
+}
+
+test "typed indices are taken in lowest terms, even if they're over 9 as they're typed" {
+  tab = open_tab("/")
+  tab.click("Add a family")
+  add_indices(tab, "18", "9", "0")
+  expect tab.texts(css(".family h3"))[2] == "Tetrahexahedron \{210}"
+  expect tab.texts(css(".euler")) == ["72 corners − 108 edges + 38 faces = 2"]
+}
+
+test "a crystal with four axes takes three indices, and shows all four" {
+  tab = open_tab("/")
+  tab.click("Emerald")
+  tab.click("Add a family")
+  expect tab.is_visible(
+    "Leave out the third of the four indices, which follows from the first two."
+  )
+  add_indices(tab, "2", "1", "1")
+  expect tab.texts(css(".family h3"))[4] == "Dihexagonal dipyramid \{2131}"
+  expect tab.texts(css(".family:last-child .barred")) == ["3"]
+  expect tab.texts(css(".share"))[4].starts_with("24 faces")
 }
 
 test "there's room for eight families" {
@@ -56,6 +81,25 @@ test "a prism with no ends says that it's open, and can be closed" {
   tab.click("Add faces that close it")
   expect tab.texts(css(".form-name")) == ["Hexagonal prism", "Pinacoid"]
   expect tab.texts(css(".euler")) == ["12 corners − 18 edges + 8 faces = 2"]
+}
+
+test "an open crystal has no shares and no net, and can't be kept" {
+  tab = open_tab("/?crystal=d6h.beryl.green.1_0_0_60")
+  expect tab.texts(css(".share")) == ["Not closed yet"]
+  expect tab.texts(css(".paper .hint")) == ["The net will be here once the faces close."]
+  expect tab.is_disabled("Keep on the shelf")
+}
+
+test "eight prisms can be closed once one of them is removed" {
+  families = "1_0_0_60.1_1_0_90.2_1_0_140.3_1_0_200.3_2_0_220.4_1_0_260.4_3_0_310.5_1_0_320"
+  tab = open_tab("/?crystal=d4h.zircon.red.{families}")
+  expect tab.is_visible("Remove a family, to make room for those that would close it.")
+  expect tab.is_visible("A crystal can have 8 families. Remove one to add another.")
+  expect not tab.is_visible("Add faces that close it")
+  tab.click("Remove ditetragonal prism 510")
+  tab.click("Add faces that close it")
+  expect tab.texts(css(".form-name"))[7] == "Pinacoid"
+  expect tab.texts(css(".euler")) == ["24 corners − 36 edges + 14 faces = 2"]
 }
 
 test "with every family removed, the page offers a plain shape" {

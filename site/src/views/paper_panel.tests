@@ -41,6 +41,16 @@ test "a large model runs over several sheets, and the preview copes when it shri
   expect tab.texts(css(".preview .title")) == ["Cube, 40 mm · sheet 1 of 1"]
 }
 
+test "the sheets can be leafed through both ways, and sizing or unfolding is no step for Undo" {
+  tab = open_tab("/?crystal=oh.cube.red.1_1_0_85.2_1_1_155")
+  tab.type("Model size", "160")
+  tab.type("How far unfolded", "250")
+  expect tab.is_disabled("Undo") and tab.is_disabled("Previous sheet")
+  for button in ["Next sheet", "Next sheet", "Previous sheet"] { tab.click(button) }
+  expect tab.is_visible("Sheet 2 of 3")
+  expect tab.texts(css(".preview .title")) == ["Garnet, 160 mm · sheet 2 of 3"]
+}
+
 test "edges that are too short to fold get a warning" {
   tab = open_tab("/")
 

@@ -268,3 +268,9 @@ test "with the printed side in, each sheet has the widest name and the instructi
     expect [title, steps].all(it => it.low.x > -0.5 and it.high.x < 186.0 and it.high.y < 248.0)
   }
 }
+
+test "on paper, an open crystal has only a line to say that it has no net" {
+  tab = open_tab("/?crystal=d6h.beryl.green.1_0_0_60")
+  tab.set_printing(true)
+  expect tab.texts(css("body")) == ["This crystal's faces don't close, so it has no net."]
+}

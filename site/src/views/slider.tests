@@ -280,6 +280,19 @@ test "a key that's held to a slider's end is one step, and the crystals before i
   expect distances(tab)[1] == "at 2.50" and tab.is_disabled("Redo")
 }
 
+test "Undo takes back a key that's still held, and letting go of it then changes nothing" {
+  tab = open_tab("/")
+  tab.focus(octahedron)
+  hold(tab, "right", 4)
+  expect tab.value(octahedron) == "145"
+  tab.press("ctrl+z")
+  expect tab.value(octahedron) == "140" and tab.is_disabled("Undo")
+  tab.key_up("right")
+  expect tab.value(octahedron) == "140" and tab.is_disabled("Undo")
+  tab.click("Redo")
+  expect tab.value(octahedron) == "145"
+}
+
 test "separate presses of a key are separate steps" {
   tab = open_tab("/")
   for _ in 0..3 { tab.press_in(octahedron, "right") }
@@ -398,6 +411,22 @@ test "two fingers that drag two sliders at once make at most a step each" {
   expect layers(tab) == ["97", "168"]
   for _ in 0..2 { tab.press("ctrl+z") }
   expect layers(tab) == ["60", "140"] and tab.is_disabled("Undo")
+}
+
+test "a slide stops a family that's playing, and each of them is a step" {
+  set_time_limit(120s)
+  tab = open_tab("/")
+  tab.set_frame_rate(5)
+  tab.click("Play octahedron 111")
+  wait(1s)
+  tab.type("Distance of cube 100", "70")
+  stopped_at = tab.value(octahedron)
+  wait(1s)
+  expect stopped_at != "140" and layers(tab) == ["70", stopped_at]
+  tab.click("Undo")
+  expect layers(tab) == ["60", stopped_at]
+  tab.click("Undo")
+  expect tab.texts(css(".stage h2")) == ["Fluorite"] and tab.is_disabled("Undo")
 }
 
 test "Undo keeps the last 200 steps" {

@@ -46,6 +46,15 @@ test "as a mineral is turned, its faces are drawn in place, with dashes for its 
   }
 }
 
+test "an arrow key turns the crystal, but not with Alt" {
+  tab = open_still()
+  at_first = edges(tab, "seen")
+  tab.press_in(css(".specimen"), "alt+right")
+  expect edges(tab, "seen") == at_first
+  tab.press("right")
+  expect edges(tab, "seen") != at_first
+}
+
 test "the crystal spins until it's dragged, and then stays where it's let go" {
   tab = open_tab("/")
   at_first = edges(tab, "seen")
