@@ -1,7 +1,11 @@
 #!/usr/bin/env python3
-"""Prints the built page from Chromium, to check what a page test can't see."""
-import base64, functools, http.server, itertools, json, os, re
-import shutil, subprocess, tempfile, threading, time, zlib
+"""Prints the built page from Chromium, to check what a page test can't see.
+
+Each check opens its own tab. To run just one, after `stet build`:
+    SITE=site/tmp/site test/print.py -k open_crystal
+"""
+import base64, contextlib, functools, http.server, itertools, json, os, re
+import shutil, subprocess, tempfile, threading, time, unittest, zlib
 
 PAPERS = {"A4": (210, 297), "US Letter": (215.9, 279.4)}
 POINT = 25.4 / 72  # In millimeters.
@@ -9,37 +13,43 @@ FONTS = ["DejaVu Serif", "Liberation Serif", "Liberation Sans Narrow", "serif", 
 FOLD_BACK = "Cut the solid lines and fold the dashed ones back. Glue each tab under the edge with its number."
 FOLD_TOWARD_YOU = "Cut the solid lines. Fold the dashed ones toward you. Glue each tab inside the edge with its number."
 
+CUBE = "oh.cube.violet.1_0_0_60"
+FLUORITE = "oh.cube.violet.1_0_0_60.1_1_1_140"
+GARNET = "oh.cube.red.1_1_0_85.2_1_1_155"
+OPEN_PRISM = "d6h.beryl.green.1_0_0_60"
+
+# Each is a crystal, the model's size in millimeters, and how many sheets that takes.
+MODELS = [(CUBE, 160, 3), (FLUORITE, 80, 1), (GARNET, 160, 3)]
+
 
 class QuietFiles(http.server.SimpleHTTPRequestHandler):
     def log_message(self, *_):
         pass
 
 
-class Tab:
-    """A tab of a headless Chromium, which takes commands on descriptor 3 and answers on 4."""
+class Browser:
+    """A headless Chromium, which takes commands on descriptor 3 and answers on 4."""
 
     def __init__(self, profile):
         chromium = os.environ.get("CHROME_PATH") or shutil.which("chromium") or "google-chrome"
         flags = ["--headless", "--remote-debugging-pipe", f"--user-data-dir={profile}"]
         if os.geteuid() == 0:
             flags.append("--no-sandbox")  # Chromium won't start as root without this.
-        self.browser = subprocess.Popen(
+        self.process = subprocess.Popen(
             ["sh", "-c", 'exec "$@" 3<&0 4>&1 </dev/null >/dev/null 2>&1', "sh", chromium, *flags],
             stdin=subprocess.PIPE,
             stdout=subprocess.PIPE,
         )
-        self.sent, self.unread, self.session = 0, b"", {}
-        target = self.ask("Target.createTarget", url="about:blank")
-        self.session = self.ask("Target.attachToTarget", flatten=True, **target)
+        self.sent, self.unread = 0, b""
 
-    def ask(self, method, **params):
+    def ask(self, method, session=None, **params):
         self.sent += 1
-        message = {"id": self.sent, "method": method, "params": params, **self.session}
-        self.browser.stdin.write(json.dumps(message).encode() + b"\0")
-        self.browser.stdin.flush()
+        message = {"id": self.sent, "method": method, "params": params, **(session or {})}
+        self.process.stdin.write(json.dumps(message).encode() + b"\0")
+        self.process.stdin.flush()
         while True:
             while b"\0" not in self.unread:
-                more = self.browser.stdout.read1()
+                more = self.process.stdout.read1()
                 assert more, "Chromium has gone"
                 self.unread += more
             text, self.unread = self.unread.split(b"\0", 1)
@@ -47,6 +57,17 @@ class Tab:
             if reply.get("id") == self.sent:
                 assert "result" in reply, reply
                 return reply["result"]
+
+    def close(self):
+        self.process.stdin.close()  # Chromium exits when its commands end.
+        self.process.wait(60)
+        self.process.stdout.close()
+
+
+class Tab:
+    def __init__(self, browser, context):
+        target = browser.ask("Target.createTarget", url="about:blank", **context)
+        self.ask = functools.partial(browser.ask, session=browser.ask("Target.attachToTarget", flatten=True, **target))
 
     def run(self, script):
         reply = self.ask("Runtime.evaluate", expression=script, returnByValue=True)
@@ -59,30 +80,76 @@ class Tab:
             assert time.monotonic() < deadline, f"it never came true that {condition}"
             time.sleep(0.05)
 
-    def close(self):
-        self.browser.stdin.close()  # Chromium exits when its commands end.
-        self.browser.wait(60)
+
+def setUpModule():
+    global browser, site
+    files = functools.partial(QuietFiles, directory=os.environ["SITE"])
+    server = http.server.ThreadingHTTPServer(("127.0.0.1", 0), files)
+    unittest.addModuleCleanup(server.server_close)
+    threading.Thread(target=server.serve_forever, daemon=True).start()
+    unittest.addModuleCleanup(server.shutdown)
+    site = f"http://127.0.0.1:{server.server_port}/"
+    profile = tempfile.TemporaryDirectory(ignore_cleanup_errors=True)
+    unittest.addModuleCleanup(profile.cleanup)
+    browser = Browser(profile.name)
+    unittest.addModuleCleanup(browser.close)
 
 
-def check_print_button(tab):
-    tab.run("window.print = () => { window.prints = (window.prints ?? 0) + 1 }")
-    press(tab, "Print")
-    tab.wait_for("window.prints == 1")
+@contextlib.contextmanager
+def opened(crystal, size=None, is_side_in=False):
+    """Opens a crystal in a new tab, which shares no storage or settings with any other."""
+    context = browser.ask("Target.createBrowserContext")
+    try:
+        tab = Tab(browser, context)
+        tab.ask("Page.navigate", url=f"{site}?crystal={crystal}")
+        tab.wait_for("document.readyState == 'complete' && document.querySelector('.printout')")
+        if size:
+            set_size(tab, size)
+        if is_side_in:
+            press(tab, "Printed side in")
+            wait_to_see(tab, ".preview .legend", FOLD_TOWARD_YOU)
+        yield tab
+    finally:
+        browser.ask("Target.disposeBrowserContext", **context)
 
 
-def set_size(tab, size, sheets):
+def press(tab, name):
+    tab.run(f"""[...document.querySelectorAll('button, label')]
+        .find(it => (it.ariaLabel ?? it.textContent) == {json.dumps(name)}).click()""")
+
+
+def wait_to_see(tab, selector, text):
+    tab.wait_for(f"""[...document.querySelectorAll('{selector}')]
+        .some(it => it.checkVisibility() && it.textContent.includes({json.dumps(text)}))""")
+
+
+def set_size(tab, size):
     tab.run(f"""{{
         const slider = document.querySelector('[aria-label="Model size"]')
         slider.value = {size}
         slider.dispatchEvent(new Event('input', {{ bubbles: true }}))
     }}""")
-    tab.wait_for(f"document.querySelectorAll('.printout svg').length == {sheets}")
+    wait_to_see(tab, ".preview .title", f", {size} mm")
 
 
-def check_pages(tab, size, sheets):
-    """Whatever is chosen in the print dialog, each sheet is one upright page, and there's no other."""
-    set_size(tab, size, sheets)
-    printed = []
+def set_font(tab, font):
+    tab.run(f"document.documentElement.style.setProperty('--font-heading', '{font}')")
+
+
+def lay_out_for_print(tab):
+    tab.ask("Emulation.setEmulatedMedia", media="print")
+
+
+def fail_to_keep(tab):
+    tab.run("Storage.prototype.setItem = () => { throw new DOMException('full', 'QuotaExceededError') }")
+    press(tab, "Green")
+    tab.wait_for("!document.querySelector('[aria-label=\"Keep on the shelf\"]').disabled")
+    press(tab, "Keep on the shelf")
+    wait_to_see(tab, "#notices", "Your changes couldn't be saved on this device")
+
+
+def printouts(tab):
+    """The upright pages that come of each choice in the print dialog, with that choice and the PDF."""
     for paper, landscape, backgrounds in itertools.product(PAPERS, [False, True], [False, True]):
         width, height = PAPERS[paper]
         choice = f"{paper} in {'landscape' if landscape else 'portrait'}"
@@ -98,6 +165,14 @@ def check_pages(tab, size, sheets):
         pages = pages_of(pdf)
         for page_width, page_height, _ in pages:
             assert abs(page_width - width) + abs(page_height - height) < 1, f"{choice} isn't upright"
+        yield choice, pages, pdf
+
+
+def check_pages(tab, sheets):
+    """Whatever is chosen in the print dialog, each sheet is one upright page, and there's no other."""
+    assert tab.run("document.querySelectorAll('.printout svg').length") == sheets
+    printed = []
+    for choice, pages, pdf in printouts(tab):
         assert len(pages) == sheets, f"{sheets} sheets took {len(pages)} pages of {choice}"
         assert abs(scale_of(pdf) - 1) < 0.001, f"{choice} is printed at {scale_of(pdf):.0%}"
         for page in pages:
@@ -149,12 +224,12 @@ def check_legend(tab, instructions):
     """In whatever font a device has, each part of a sheet's foot is on the sheet, and in the clear."""
     tab.wait_for(f"document.querySelector('.printout').textContent.includes({json.dumps(instructions)})")
     for font in FONTS:
-        sheet, net, *parts = tab.run(f"""{{
-            document.documentElement.style.setProperty('--font-heading', '{font}');
+        set_font(tab, font)
+        sheet, net, *parts = tab.run("""{
             const svg = document.querySelector('.printout svg');
             [svg, ...svg.querySelectorAll('.cuts, .legend > *')]
-                .map(it => ({{ ...it.getBoundingClientRect().toJSON(), name: it.textContent || it.classList[0] }}))
-        }}""")
+                .map(it => ({ ...it.getBoundingClientRect().toJSON(), name: it.textContent || it.classList[0] }))
+        }""")
         for part in parts:
             assert sheet["left"] < part["left"] < part["right"] < sheet["right"], (font, part, sheet)
             assert net["bottom"] < part["top"] < part["bottom"] < sheet["bottom"], (font, part, sheet)
@@ -166,100 +241,83 @@ def check_legend(tab, instructions):
             assert is_clear, f"in {font}, '{one['name']}' runs into '{other['name']}'"
 
 
-def visit(tab, address):
-    tab.run("window.isLeft = true")
-    tab.ask("Page.navigate", url=address)
-    tab.wait_for("!window.isLeft && document.readyState == 'complete' && document.querySelector('.printout')")
-
-
-def press(tab, name):
-    tab.run(f"""[...document.querySelectorAll('button, label')]
-        .find(it => (it.ariaLabel ?? it.textContent) == {json.dumps(name)}).click()""")
-
-
-def check_both_sides(tab, size, sheets):
-    for instructions in [FOLD_BACK, FOLD_TOWARD_YOU]:
-        set_size(tab, size, sheets)
-        tab.ask("Emulation.setEmulatedMedia", media="print")
-        check_legend(tab, instructions)
-        tab.ask("Emulation.setEmulatedMedia", media="")
-        check_pages(tab, size, sheets)
-        press(tab, "Printed side in")
-
-
-def fail_to_keep(tab):
-    tab.run("Storage.prototype.setItem = () => { throw new DOMException('full', 'QuotaExceededError') }")
-    press(tab, "Green")
-    tab.wait_for("!document.querySelector('[aria-label=\"Keep on the shelf\"]').disabled")
-    press(tab, "Keep on the shelf")
-    wait_to_see(tab, "#notices", "Your changes couldn't be saved on this device")
-
-
-def wait_to_see(tab, selector, text):
-    tab.wait_for(f"""[...document.querySelectorAll('{selector}')]
-        .some(it => it.checkVisibility() && it.textContent.includes({json.dumps(text)}))""")
-
-
-def check_failed_keep(tab, site):
-    for mineral, size, sheets in [("Fluorite", 80, 1), ("Garnet", 160, 3)]:
-        visit(tab, site)
-        press(tab, mineral)
-        fail_to_keep(tab)
-        check_pages(tab, size, sheets)
-        wait_to_see(tab, "#notices", "couldn't be saved")
-
-
-def check_only_sheets_print(tab, site):
-    """Whatever is on the screen, the pages are just what they'd be without it."""
-    green = f"{site}?crystal=oh.cube.green.1_0_0_60.1_1_1_140"
-    visit(tab, green)
-    plain = check_pages(tab, size=80, sheets=1)
-
-    # Each has a way to bring it up, and then a selector and some words to know it by.
-    extras = [
-        (lambda: tab.ask("Page.setFontSizes", fontSizes={"standard": 32}), "h1", "Cabinet"),
-        (lambda: tab.run("document.body.appendChild(document.createElement('p')).append('Stray')"), "p", "Stray"),
-        (lambda: fail_to_keep(tab), "#notices", "couldn't be saved"),
-        (lambda: press(tab, "Copy link"), "[data-kind]", "link"),
-        (lambda: press(tab, "Name this crystal"), "dialog", "What's it called?"),
-        (lambda: press(tab, "Add a family"), "dialog", "dodecahedron"),
-    ]
-    for shown in [[it] for it in extras] + [extras[:-1]]:
-        visit(tab, green)
-        for bring_up, selector, words in shown:
-            bring_up()
-            wait_to_see(tab, selector, words)
-        assert check_pages(tab, size=80, sheets=1) == plain, f"'{words}' changes what's printed"
-        tab.ask("Page.setFontSizes", fontSizes={"standard": 16})
-
-
-def main():
-    files = functools.partial(QuietFiles, directory=os.environ["SITE"])
-    server = http.server.ThreadingHTTPServer(("127.0.0.1", 0), files)
-    threading.Thread(target=server.serve_forever, daemon=True).start()
-    with tempfile.TemporaryDirectory(ignore_cleanup_errors=True) as profile:
-        tab = Tab(profile)
-        try:
-            site = f"http://127.0.0.1:{server.server_port}/"
-            visit(tab, f"{site}?crystal=oh.cube.violet.1_0_0_60")
+class Printing(unittest.TestCase):
+    def test_the_crystal_has_light_edges_and_the_hidden_ones_are_dashed(self):
+        with opened(CUBE) as tab:
             check_line(tab, ".specimen .seen-edges", is_dashed=False, is_dark=False)
             check_line(tab, ".specimen .hidden-edges", is_dashed=True, is_dark=False)
-            check_print_button(tab)
-            check_pages(tab, size=160, sheets=3)
-            check_pages(tab, size=80, sheets=1)
-            tab.ask("Emulation.setEmulatedMedia", media="print")
+
+    def test_the_net_has_dark_lines_and_the_folds_are_dashed(self):
+        with opened(CUBE) as tab:
+            lay_out_for_print(tab)
             check_line(tab, ".printout .cuts", is_dashed=False, is_dark=True)
             check_line(tab, ".printout .folds", is_dashed=True, is_dark=True)
-            check_both_sides(tab, size=160, sheets=3)
-            visit(tab, site)
-            check_both_sides(tab, size=80, sheets=1)
+
+    def test_the_print_button_asks_for_the_browsers_dialog(self):
+        with opened(CUBE) as tab:
+            tab.run("window.print = () => { window.prints = (window.prints ?? 0) + 1 }")
+            press(tab, "Print")
+            tab.wait_for("window.prints == 1")
+
+    def test_each_sheet_is_one_upright_page(self):
+        for size, sheets in [(80, 1), (160, 3)]:
+            with self.subTest(size=size), opened(CUBE, size) as tab:
+                check_pages(tab, sheets)
+
+    def test_each_sheet_is_one_upright_page_in_a_wide_font_with_either_side_in(self):
+        for (crystal, size, sheets), is_side_in in itertools.product(MODELS, [False, True]):
+            with self.subTest(crystal, size=size, is_side_in=is_side_in), opened(crystal, size, is_side_in) as tab:
+                set_font(tab, "monospace")
+                check_pages(tab, sheets)
+
+    def test_the_foot_of_a_sheet_is_in_the_clear_in_any_font(self):
+        for (crystal, size, _), is_side_in in itertools.product(MODELS, [False, True]):
+            with self.subTest(crystal, size=size, is_side_in=is_side_in), opened(crystal, size, is_side_in) as tab:
+                lay_out_for_print(tab)
+                check_legend(tab, FOLD_TOWARD_YOU if is_side_in else FOLD_BACK)
+
+    def test_fluorite_keeps_its_counts_when_the_printed_side_goes_in_and_out(self):
+        with opened(FLUORITE, is_side_in=True) as tab:
+            press(tab, "Printed side in")
+            wait_to_see(tab, ".preview .legend", FOLD_BACK)
             assert tab.run("document.querySelector('.tally').textContent") == "1 piece and 23 tabs, on 1 sheet"
-            press(tab, "Garnet")
-            check_both_sides(tab, size=160, sheets=3)
-            check_only_sheets_print(tab, site)
-            check_failed_keep(tab, site)
-        finally:
-            tab.close()
+
+    def test_an_open_crystal_is_one_page_that_says_it_has_no_net(self):
+        with opened(OPEN_PRISM) as tab:
+            for choice, pages, _ in printouts(tab):
+                assert len(pages) == 1, f"it took {len(pages)} pages of {choice}"
+            lay_out_for_print(tab)
+            assert tab.run("document.body.innerText") == "This crystal's faces don't close, so it has no net."
+
+    def test_the_notice_of_a_failed_keep_adds_no_page_and_is_still_there_afterward(self):
+        for crystal, size, sheets in [(FLUORITE, 80, 1), (GARNET, 160, 3)]:
+            with self.subTest(crystal), opened(crystal, size) as tab:
+                fail_to_keep(tab)
+                check_pages(tab, sheets)
+                wait_to_see(tab, "#notices", "couldn't be saved")
+
+    def test_nothing_on_the_screen_changes_what_is_printed(self):
+        # A keep is made to fail on a green crystal, so they all start green.
+        green = FLUORITE.replace("violet", "green")
+        with opened(green) as tab:
+            plain = check_pages(tab, sheets=1)
+
+        # Each has a way to bring it up, and then a selector and some words to know it by.
+        extras = [
+            (lambda tab: tab.ask("Page.setFontSizes", fontSizes={"standard": 32}), "h1", "Cabinet"),
+            (lambda tab: tab.run("document.body.appendChild(document.createElement('p')).append('Stray')"), "p", "Stray"),
+            (fail_to_keep, "#notices", "couldn't be saved"),
+            (lambda tab: press(tab, "Copy link"), "[data-kind]", "link"),
+            (lambda tab: press(tab, "Name this crystal"), "dialog", "What's it called?"),
+            (lambda tab: press(tab, "Add a family"), "dialog", "dodecahedron"),
+        ]
+        for shown in [[it] for it in extras] + [extras[:-1]]:
+            with self.subTest([words for _, _, words in shown]), opened(green) as tab:
+                for bring_up, selector, words in shown:
+                    bring_up(tab)
+                    wait_to_see(tab, selector, words)
+                assert check_pages(tab, sheets=1) == plain, "that changes what's printed"
 
 
-main()
+if __name__ == "__main__":
+    unittest.main()
