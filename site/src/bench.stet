@@ -12,17 +12,19 @@ pub live model = @crystal.cut()
 // The family that the pointer is resting on.
 pub var picked: Int? = none
 
+pub fn pick(position: Int?) { @picked = position }
+
 var history = undo.History<Recipe>.new(max_steps: 200)
 
-// The crystal as it was before the slide that's under way. All of a slide is a single step for
-// Undo, which isn't recorded until its end, since it may yet be put back.
-var before_slide: Recipe? = none
+// All of a slide is one step for Undo, which isn't recorded until it's over, since it may yet be
+// taken back. views/slider.stet says what begins, pauses and ends one. Playing is a slide too.
+data Slide { before: Recipe, is_paused: Bool = false }
 
-// Whether a family is on the move. One that a key is moving rests between its repeats.
-pub var is_moving = false
+var current_slide: Slide? = none
 
-pub live can_undo = @before_slide is not none or @history.can_undo()
-pub live can_redo = @before_slide is none and @history.can_redo()
+pub live is_moving = @current_slide is some(it) and not it.is_paused
+pub live can_undo = @current_slide is not none or @history.can_undo()
+pub live can_redo = @current_slide is none and @history.can_redo()
 
 // The family whose slider is moving by itself.
 pub var playing: Int? = none
@@ -61,28 +63,34 @@ pub fn slide(position: Int, layers: Int) {
   move_family(position, layers)
 }
 
-// The slide goes on, as the same step.
-pub fn pause_slide() { @is_moving = false }
-
-// A slider that ends where it began is no step, and leaves Redo as it was.
-pub fn end_slide() {
-  if @before_slide == @crystal { @before_slide = none }
-  settle()
-}
-
+// Begins a slide, or goes on with the one that's under way.
 fn move_family(position: Int, layers: Int) {
   if layers == @crystal.families[position].layers { return }
-  if @before_slide is none { @before_slide = @crystal }
-  @is_moving = true
+  if edit @current_slide is some(it) {
+    it.is_paused = false
+  } else {
+    @current_slide = Slide { before: @crystal }
+  }
+
   @crystal.set_layers(position, layers)
 }
 
-pub fn pick(position: Int?) { @picked = position }
+// The family has stopped for now, but its next move is part of the same step.
+pub fn pause_slide() {
+  if edit @current_slide is some(it) { it.is_paused = true }
+}
 
-// Ends whatever refers to a family by its position, since the next change may move or remove it.
+// A slide that ends where it began, as one that's taken back does, is no step and keeps Redo.
+pub fn end_slide() {
+  if @current_slide?.before == @crystal { @current_slide = none }
+  settle()
+}
+
+// This is where a slide is recorded as a step for Undo, so calling it cuts short any that's under
+// way. It also ends whatever refers to a family by its position, since the next change may move or
+// remove that family.
 pub fn settle() {
-  if @before_slide.take() is some(before) { @history.record(before) }
-  @is_moving = false
+  if @current_slide.take() is some(finished) { @history.record(finished.before) }
   @playing = none
   @picked = none
 }

@@ -13,7 +13,7 @@ task follow_crystal {
   // The address that the page opened with stays until the crystal changes.
   if not replace(edit @has_opened, true) { return }
 
-  // Browsers limit how often the address may change, so this waits for a slider to rest.
+  // Browsers limit how often the address may change, so this waits for a lull in the changes.
   await sleep(300ms)
   update_address()
 }

@@ -48,14 +48,7 @@ pub view Families() {
   </section>
 }
 
-const slider_keys = [
-  "ArrowLeft", "ArrowRight", "ArrowUp", "ArrowDown", "PageUp", "PageDown", "Home", "End",
-]
-
 view Row(crystal: Recipe, position: Int, share: Share?) {
-  // The slider rests after each repeat of a key, but its slide lasts until no key is held on it.
-  var held_keys = Set<Text>()
-
   family = crystal.families.get(position) else return
   name = forms.name(crystal.symmetry, family.facing)
   symbol = forms.symbol(crystal.symmetry.system, family.facing)
@@ -96,16 +89,8 @@ view Row(crystal: Recipe, position: Int, share: Share?) {
       max={most}
       amount={family.layers}
       on.slide={bench.slide(position, value)}
-      on.rest={if @held_keys.is_empty() { bench.end_slide() } else { bench.pause_slide() }}
-      on.keydown={if slider_keys.has(event.key) { @held_keys.add(event.key) }}
-      on.keyup={
-        if @held_keys.swap_remove(event.key) and @held_keys.is_empty() { bench.end_slide() }
-      }
-      on.blur={
-        if @held_keys.is_empty() { return }
-        @held_keys.clear()
-        bench.end_slide()
-      }
+      on.pause={bench.pause_slide()}
+      on.end={bench.end_slide()}
     />
     <p>
       <span class="share">{describe(crystal, position, share)}</span>

@@ -96,7 +96,7 @@ test "no touch that scrolls changes anything, from any part of any slider, in an
   for Swipe { along, right, down } in swipes {
     expect touch(tab, slider, along, right, down)
 
-    // The address follows a slider that rests.
+    // The address follows a crystal that has stopped changing.
     wait(500ms)
     tab.finger_up()
     wait(500ms)
