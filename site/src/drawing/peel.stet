@@ -3,9 +3,9 @@ import vectors { vec3 }
 import extra/space { Bounds, Pose, Quat }
 import ../crystal/lattice { V3 }
 import ../crystal/solid { Solid }
+import ../paper/dimensions { room_height, room_width }
 import ../paper/net { Net }
 import ../paper/sheet { Panel }
-import ../paper/span
 import ./camera { Camera }
 import ./picture { Pane }
 
@@ -82,8 +82,8 @@ fn glide(from: Leaf, to: Leaf, amount: F64) -> Pose<F64> {
 // Where a panel is when the sheets lie in rows, at the scale of the solid.
 fn laid_flat(panel: Panel, sheet_number: Int, pattern: Net) -> Leaf {
   columns = F64(pattern.sheets.size).sqrt().ceil().to_int_clamped(1)
-  left = F64(sheet_number % columns * (span.room_width + 5))
-  top = F64(sheet_number / columns * (span.room_height + 5))
+  left = F64(sheet_number % columns * (room_width + 5))
+  top = F64(sheet_number / columns * (room_height + 5))
   points = panel.points.map(it => vec3(left + it.x, -top - it.y, 0.0) / pattern.scale)
   Leaf { face: panel.face, points, normal: toward_eye }
 }

@@ -3,9 +3,9 @@
 import vectors { vec2 }
 import ../crystal/solid { Solid }
 import ./audit { has_everything, hinges_for, is_numbered, panels_for, partners_for, tabs_for }
+import ./dimensions { room_width }
 import ./polygon { V2 }
 import ./sheet { Line, Mark, Panel, Sheet }
-import ./span { room_width }
 
 // The two sheets have the same faces, hinges and numbers, in type of the same sizes.
 pub spec fn has_same_parts(back: Sheet, front: Sheet) -> Bool {

@@ -1,5 +1,6 @@
 // Arranges the pieces' boxes on sheets of paper.
-import ./span { Footprint, room_height, room_width }
+import ./dimensions { room_height, room_width }
+import ./span { Footprint }
 
 // Room for the scissors, in millimeters.
 const gap = 3

@@ -1,11 +1,8 @@
 // How much room a piece takes, whichever way it's turned.
 import vectors
 import extra/space
+import ./dimensions { room_height, room_width }
 import ./polygon { V2 }
-
-// The part of a sheet that pieces may cover, in millimeters. It fits both A4 and US Letter.
-pub const room_width = 186
-pub const room_height = 236
 
 pub data Footprint { width: Int, height: Int }
   where 0 <= width <= room_width and 0 <= height <= room_height

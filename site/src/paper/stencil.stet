@@ -8,7 +8,10 @@ import ./tab { Tabs }
 
 // The distance between the model's two farthest corners, in millimeters. At the largest, any one
 // face still fits on a sheet with tabs all around it.
-pub type ModelSize = Int where 30 <= it <= 160
+pub type ModelSize = Int where smallest_model <= it <= largest_model
+
+pub const smallest_model = 30
+pub const largest_model = 160
 
 // Each face is seen from outside the crystal, so that the model isn't its mirror image.
 // `tabs` goes by the solid's edges, and is settled before anything is laid out.

@@ -5,6 +5,7 @@ import ../bench
 import ../paper/lettering { least_type }
 import ../paper/net { Net, fiddly_edge }
 import ../paper/sheet { Sheet }
+import ../paper/stencil { largest_model, smallest_model }
 import ../paper/tab { least_depth }
 import ../printing
 import ./sheets { SheetView }
@@ -39,8 +40,8 @@ view Settings(pattern: Net) {
     <Slider
       class="sizer"
       aria-label="Model size"
-      min="30"
-      max="160"
+      min={smallest_model}
+      max={largest_model}
       step="5"
       amount={printing.size}
       on.slide={printing.set_size(value)}

@@ -5,7 +5,7 @@ path { fill: none; stroke: #222; stroke-width: 0.3; stroke-linecap: round }
 .folds { stroke-width: 0.2 }
 .tab-numbers, .edge-numbers { text-anchor: middle }
 .tab-numbers { font-weight: 600 }
-.legend { font: 3px var(--font-heading) }
+.legend { font: var(--small-type) var(--font-heading) }
 .title { white-space: pre }
 
 /* A name that reads from right to left mustn't take the model's size with it. */
@@ -17,5 +17,5 @@ path { fill: none; stroke: #222; stroke-width: 0.3; stroke-linecap: round }
 }
 
 @media print {
-  .sheet-of-paper { width: 190mm; height: 250mm; margin: auto; break-inside: avoid }
+  .sheet-of-paper { width: var(--sheet-width); height: var(--sheet-height); margin: auto; break-inside: avoid }
 }

@@ -1,9 +1,13 @@
 // The sheets of the net, as they're printed. One unit of the SVG is a millimeter.
 import ../bench
 import ../drawing/paths
+import ../paper/dimensions {
+  border, last_baseline, ruler_left, ruler_length, ruler_tick, sheet_height, sheet_width,
+}
 import ../paper/labels
 import ../paper/sheet { Mark, Sheet }
 import ../printing
+import ../sheet_title
 import ./notation { FaceLabel }
 
 // This is hidden on the screen, and is all that shows on paper.
@@ -22,7 +26,9 @@ pub view Printout() {
 pub view SheetView(paper: Sheet, number: Int, count: Int) {
   <svg
     class="sheet-of-paper"
-    viewBox="-2 -2 190 250"
+    viewBox="{-border} {-border} {sheet_width} {sheet_height}"
+    style.--sheet-width="{sheet_width}mm"
+    style.--sheet-height="{sheet_height}mm"
     role="img"
     aria-label="Sheet {number} of the net"
   >
@@ -66,20 +72,29 @@ view Marks(marks: [Mark]) {
 }
 
 view Legend(number: Int, count: Int) {
-  <g class="legend">
-    <text class="title" y="241" font-size={printing.title_size.round_to(3)}>
-      <tspan>{printing.title}</tspan>
-      {printing.after_title(printing.size, number, count)}
+  <g class="legend" style.--small-type="{dimensions.small_type}px">
+    <text class="title" y={dimensions.title_baseline} font-size={sheet_title.type_size.round_to(3)}>
+      <tspan>{sheet_title.text}</tspan>
+      {sheet_title.ending(printing.size, number, count)}
     </text>
     // This line is given its length, since in a wide font it would run into the ruler.
-    <text y="246.5" textLength="126" lengthAdjust="spacingAndGlyphs">
+    <text
+      y={last_baseline}
+      textLength={dimensions.instructions_width}
+      lengthAdjust="spacingAndGlyphs"
+    >
       if printing.is_side_in {
         "Cut the solid lines. Fold the dashed ones toward you. Glue each tab inside the edge with its number."
       } else {
         "Cut the solid lines and fold the dashed ones back. Glue each tab under the edge with its number."
       }
     </text>
-    <path class="ruler" d="M136,244.5v2h50v-2"/>
-    <text x="161" y="245" text-anchor="middle">"50 mm"</text>
+    <path
+      class="ruler"
+      d="M{ruler_left},{last_baseline - ruler_tick}v{ruler_tick}h{ruler_length}v{-ruler_tick}"
+    />
+    <text x={dimensions.ruler_middle} y={dimensions.ruler_label_baseline} text-anchor="middle">
+      "{ruler_length} mm"
+    </text>
   </g>
 }
