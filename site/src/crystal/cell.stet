@@ -4,6 +4,14 @@ import ./symmetry { System }
 pub type Length = Decimal(4)
 pub type Angle = Decimal(2)
 
+// The limits on someone's own axes. `is_within_limits` states them again on purpose, so that a slip
+// here fails the proof.
+pub const least_length: Length = 0.1
+pub const most_length: Length = 100
+pub const most_ratio = 8
+pub const least_angle: Angle = 45
+pub const most_angle: Angle = 135
+
 pub data Cell { a: Length, b: Length, c: Length, alpha: Angle, beta: Angle, gamma: Angle }
 
 pub table Figure | label: Str | is_angle: Bool {
@@ -21,6 +29,12 @@ pub table free_figures(system: System) -> List<Figure> {
   :orthorhombic                          => [:a, :b, :c]
   :monoclinic                            => [:a, :b, :c, :beta]
   :triclinic                             => [:a, :b, :c, :alpha, :beta, :gamma]
+}
+
+// What γ is where it isn't free. Any other angle that isn't free is 90°, and such a b equals a.
+table fixed_gamma(system: System) -> Angle {
+  :hexagonal or :trigonal => 120
+  else                    => 90
 }
 
 // The texts for the figures that a system leaves free, which `OwnCell.read` reads.
@@ -73,16 +87,16 @@ fn Cell.check(self) {
 
   lengths = [(Figure.a, @a), (Figure.b, @b), (Figure.c, @c)]
   for (figure, length) in lengths {
-    if length < 0.1 or length > 100 { fail Refusal.out_of_range(figure) }
+    if length < least_length or length > most_length { fail Refusal.out_of_range(figure) }
   }
 
   for (figure, angle) in [(Figure.alpha, @alpha), (Figure.beta, @beta), (Figure.gamma, @gamma)] {
-    if angle < 45 or angle > 135 { fail Refusal.out_of_range(figure) }
+    if angle < least_angle or angle > most_angle { fail Refusal.out_of_range(figure) }
   }
 
   longest = lengths.max_by(it => it.1) else panic("there are three")
   shortest = lengths.min_by(it => it.1) else panic("there are three")
-  if longest.1 > shortest.1 * 8 { fail Refusal.too_long(longest.0, shortest.0) }
+  if longest.1 > shortest.1 * most_ratio { fail Refusal.too_long(longest.0, shortest.0) }
   if not @is_roomy() { fail Refusal.too_flat }
 }
 
@@ -95,28 +109,24 @@ pub fn OwnCell.read(system: System, typed: [Text]) -> OwnCell {
   claim if succeeds { result.system == system }
 
   free = free_figures(system)
-  if system == :cubic or typed.size != free.size { fail Refusal.wrong_count }
+  if free.is_empty() or typed.size != free.size { fail Refusal.wrong_count }
   given = Map.of_pairs(List.filled_by(free.size, i => (free[i], typed[i])))
   a = read_figure<Length>(given, :a)
   cell = Cell {
     a,
-    b: if system is :tetragonal | :hexagonal | :trigonal {
-      a
-    } else {
-      read_figure<Length>(given, :b)
-    },
+    b: read_if_free<Length>(given, :b, a),
     c: read_figure<Length>(given, :c),
-    alpha: if system == :triclinic { read_figure<Angle>(given, :alpha) } else { 90 },
-    beta: if system is :monoclinic | :triclinic { read_figure<Angle>(given, :beta) } else { 90 },
-    gamma: match system {
-      :triclinic => read_figure<Angle>(given, :gamma)
-      :hexagonal | :trigonal => 120
-      else => 90
-    },
+    alpha: read_if_free<Angle>(given, :alpha, 90),
+    beta: read_if_free<Angle>(given, :beta, 90),
+    gamma: read_if_free<Angle>(given, :gamma, fixed_gamma(system)),
   }
 
   cell.check()
   OwnCell { system, cell }
+}
+
+fn read_if_free<D: Decimal>(given: Map<Figure, Text>, figure: Figure, fixed: D) -> D {
+  if given.has(figure) { read_figure<D>(given, figure) } else { fixed }
 }
 
 // Some phones' keypads have a comma in place of the point.

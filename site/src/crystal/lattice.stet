@@ -48,7 +48,9 @@ pub fn Lattice.cell(self) -> Cell {
 }
 
 // A rounding error could tip a net into another layout, so someone's own cells get the very same
-// lengths here if they have the same ratios.
+// lengths here if they have the same ratios. A listed cell only ever comes in one size, so it
+// doesn't need that. Dividing it too would change its last digits, and put at risk the nets that
+// links already give.
 fn Lattice.lengths(self) -> V3 {
   given = @cell()
   if self is :listed(_) { return vec3(F64(given.a), F64(given.b), F64(given.c)) }

@@ -1,6 +1,6 @@
 // The fields for someone's own axes, which are applied all at once.
 import ../bench
-import ../crystal/cell { Figure, OwnCell, Refusal }
+import ../crystal/cell { Angle, Figure, Length, OwnCell, Refusal }
 import ../crystal/symmetry { System }
 
 pub view OwnAxes(system: System) {
@@ -48,21 +48,29 @@ pub view OwnAxes(system: System) {
   </form>
 }
 
+const counts_in_words = ["no", "one", "two", "three", "four"]
+
 fn explain(refusal: Refusal) -> Text {
   match refusal {
     :wrong_count => panic("there's a field for each free figure")
     :unreadable(figure) => {
-      decimals = if figure.is_angle { "two" } else { "four" }
+      decimals = counts_in_words[if figure.is_angle { Angle.places } else { Length.places }]
       "{figure.label} has to be a number {limits(figure)}, with up to {decimals} decimals."
     }
     :out_of_range(figure) => "{figure.label} has to be {limits(figure)}."
     :too_long(longest, shortest) =>
-      "{longest.label} can be at most 8 times as long as {shortest.label}."
+      "{longest.label} can be at most {cell.most_ratio} times as long as {shortest.label}."
     :too_flat =>
       "These angles make the cell too flat. Its volume has to be at least half of a × b × c."
   }
 }
 
-fn limits(figure: Figure) -> Str {
-  if figure.is_angle { "from 45° to 135°" } else { "from 0.1 to 100" }
+fn limits(figure: Figure) -> Text {
+  if figure.is_angle {
+    "from {plain(cell.least_angle)}° to {plain(cell.most_angle)}°"
+  } else {
+    "from {plain(cell.least_length)} to {plain(cell.most_length)}"
+  }
 }
+
+fn plain<D: Decimal>(limit: D) -> Text { limit.text().without_trailing_zeros() }
