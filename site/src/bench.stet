@@ -9,10 +9,10 @@ import ./crystal/sweep { Sweep }
 pub var crystal: Recipe = code.parse(router.query("crystal") else "") else specimens.all[0].recipe
 pub live model = @crystal.cut()
 
-// The family that the pointer is resting on.
-pub var picked: Int? = none
+// The family whose name has the pointer or the focus. The crystal's other faces are dimmed.
+pub var lit_family: Int? = none
 
-pub fn pick(position: Int?) { @picked = position }
+pub fn light_family(position: Int?) { @lit_family = position }
 
 var history = undo.History<Recipe>.new(max_steps: 200)
 
@@ -92,7 +92,7 @@ pub fn end_slide() {
 pub fn settle() {
   if @current_slide.take() is some(finished) { @history.record(finished.before) }
   @playing = none
-  @picked = none
+  @lit_family = none
 }
 
 pub fn step_back() {

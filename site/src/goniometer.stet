@@ -8,8 +8,8 @@ pub live rows = bench.model.map(angles.rows) else []
 var pointed: Meeting? = none
 var chosen: Meeting? = none
 
-pub live picked = if @pointed is none { @chosen } else { @pointed }
-pub live picked_edges = @rows.first_where(it => it.meeting == @picked)?.edges else []
+pub live picked_row = if @pointed is none { @chosen } else { @pointed }
+pub live picked_edges = @rows.first_where(it => it.meeting == @picked_row)?.edges else []
 
 // A row that goes doesn't hear the pointer or the focus leave, and mustn't come back picked.
 task forget_lost_rows {

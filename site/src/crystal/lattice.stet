@@ -31,6 +31,7 @@ fn Listed.cell(self) -> Cell {
   Cell { a: @a, b: @b, c: @c, alpha: @alpha, beta: @beta, gamma: @gamma }
 }
 
+// A crystal's axes. Anything that's called `axes` is one of these.
 pub type Lattice = listed(Listed) | own(OwnCell)
 
 pub fn Lattice.system(self) -> System {
@@ -59,21 +60,21 @@ fn Lattice.lengths(self) -> V3 {
 
 // The columns are the three axes, with c upright. They're scaled so that a cell's volume is 1,
 // which makes a layer about as thick in one mineral as in another.
-pub fn Lattice.axes(self) -> Mat3<F64> {
+pub fn Lattice.basis(self) -> Mat3<F64> {
   (given, lengths) = (@cell(), @lengths())
   (alpha, beta, gamma) = (radians(given.alpha), radians(given.beta), radians(given.gamma))
   lean = (gamma.cos() - alpha.cos() * beta.cos()) / beta.sin()
-  axes = Mat3 {
+  unscaled = Mat3 {
     x: vec3(beta.sin(), 0.0, beta.cos()) * lengths.x,
     y: vec3(lean, (alpha.sin().powi(2) - lean.powi(2)).sqrt(), alpha.cos()) * lengths.y,
     z: vec3(0.0, 0.0, lengths.z),
   }
 
-  axes / axes.determinant().cbrt()
+  unscaled / unscaled.determinant().cbrt()
 }
 
 fn Lattice.reciprocal(self, face: Miller) -> V3 {
-  Mat3 { x, y, z } = @axes()
+  Mat3 { x, y, z } = @basis()
   y.cross(z) * F64(face.h) + z.cross(x) * F64(face.k) + x.cross(y) * F64(face.l)
 }
 

@@ -23,7 +23,7 @@ fn lattices(system: System, seed: u32) -> List<Lattice> {
 
 test "the axes have the cell's angles and ratios, and a volume of 1" (system: System, seed: u32) {
   for lattice in lattices(system, seed) {
-    Mat3 { x, y, z } = lattice.axes()
+    Mat3 { x, y, z } = lattice.basis()
     given = lattice.cell()
     expect space.angle_between(y, z).to_degrees().is_near(F64(given.alpha), 1e-9)
     expect space.angle_between(z, x).to_degrees().is_near(F64(given.beta), 1e-9)
@@ -56,11 +56,11 @@ fn enlarged(axes: Lattice, times: Int) -> Lattice {
 
 test "a cell's size makes no difference to its axes, even in their last digits" {
   small = typed_axes(:triclinic, "0.8144 1.2787 0.716 94.26 116.6 87.67")
-  expect enlarged(small, each(2..=78)).axes() == small.axes()
+  expect enlarged(small, each(2..=78)).basis() == small.basis()
 }
 
 test "a listed mineral's figures are accepted as one's own, and give its axes" (mineral: Listed) {
   if mineral == :cube { return }
-  (own, listed) = (enlarged(:listed(mineral), 1).axes(), Lattice.listed(mineral).axes())
+  (own, listed) = (enlarged(:listed(mineral), 1).basis(), Lattice.listed(mineral).basis())
   expect [own.x - listed.x, own.y - listed.y, own.z - listed.z].all(it => it.length() < 1e-12)
 }

@@ -145,7 +145,7 @@ fn Mesh.add(edit self, facet: Facet, normal: V3, points: [Point]) {
 }
 
 fn Mesh.finish(take self, axes: Lattice) -> Solid {
-  to_space = axes.axes()
+  to_space = axes.basis()
   corners =
     @corners.keys().map(it => to_space.apply(vec3(F64(it.x), F64(it.y), F64(it.z)) / F64(it.w)))
   edges = @edges.values()

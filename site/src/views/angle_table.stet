@@ -82,7 +82,7 @@ pub view AngleTable() {
 view Row(entry: Entry) {
   // Scrolling sends a pointerenter, which would take the pick from the Tab key.
   <tr
-    class.picked={goniometer.picked == entry.meeting}
+    class.picked={goniometer.picked_row == entry.meeting}
     tabindex="0"
     on.pointermove={goniometer.point_at(entry.meeting)}
     on.pointerleave={goniometer.point_at(none)}

@@ -63,10 +63,10 @@ view Row(crystal: Recipe, position: Int, share: Share?) {
   >
     <h3
       tabindex="0"
-      on.pointerenter={bench.pick(position)}
-      on.pointerleave={bench.pick(none)}
-      on.focus={bench.pick(position)}
-      on.blur={bench.pick(none)}
+      on.pointerenter={bench.light_family(position)}
+      on.pointerleave={bench.light_family(none)}
+      on.focus={bench.light_family(position)}
+      on.blur={bench.light_family(none)}
     >
       <span class="form-name">{forms.capitalized(name)}</span> " " <Indices symbol={symbol}/>
     </h3>

@@ -38,7 +38,7 @@ view Choice(suggestion: Suggestion, on.choose: Recipe) {
   Suggestion { facing, crystal } = suggestion
 
   <button class="plain choice" on.click={on.choose(crystal)}>
-    <Thumbnail crystal={crystal} picked={crystal.families.size - 1}/>
+    <Thumbnail crystal={crystal} lit_family={crystal.families.size - 1}/>
     <span class="choice-name">{forms.capitalized(forms.name(crystal.symmetry, facing))}</span>
     <Indices symbol={forms.symbol(crystal.symmetry.system, facing)}/>
   </button>

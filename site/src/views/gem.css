@@ -6,9 +6,9 @@ path, circle { fill: none; stroke: white; stroke-linecap: round }
 .seen-edges { stroke-width: 0.55; stroke-opacity: 0.85 }
 .hidden-edges { stroke-width: 0.4; stroke-opacity: 0.5 }
 
-.picking :is(polygon, .sheen) { opacity: 0.6 }
-.picking .seen-edges { stroke-opacity: 0.35 }
-.picking .hidden-edges { stroke-opacity: 0.2 }
+.has-picked-edges :is(polygon, .sheen) { opacity: 0.6 }
+.has-picked-edges .seen-edges { stroke-opacity: 0.35 }
+.has-picked-edges .hidden-edges { stroke-opacity: 0.2 }
 .picked-seen { stroke: var(--picked); stroke-width: 1.6 }
 .picked-hidden { stroke: var(--picked); stroke-width: 1.1; stroke-linecap: butt }
 

@@ -5,18 +5,18 @@ import ../drawing/camera { Camera }
 import ../drawing/paths
 import ../drawing/picture { Pane, Picture }
 
-// If a family is `picked`, the others are dimmed.
-pub view Gem(drawn: Picture, color: Tint, picked: Int? = none) {
-  is_picking = not drawn.picked_seen.is_empty() or not drawn.picked_hidden.is_empty()
+// If there's a `lit_family`, the others are dimmed.
+pub view Gem(drawn: Picture, color: Tint, lit_family: Int? = none) {
+  has_picked_edges = not drawn.picked_seen.is_empty() or not drawn.picked_hidden.is_empty()
 
-  <g class="gem" class.picking={is_picking}>
-    for i, pane in drawn.panes key i { <Tinted pane={pane} color={color} picked={picked}/> }
+  <g class="gem" class.has-picked-edges={has_picked_edges}>
+    for i, pane in drawn.panes key i { <Tinted pane={pane} color={color} lit_family={lit_family}/> }
     for i, pane in drawn.panes key i {
       if pane.is_front { <path class="sheen" d="M{paths.points(pane.points)}Z"/> }
     }
     <path class="hidden-edges" stroke-dasharray="1.4 1.8" d={paths.strokes(drawn.hidden_edges)}/>
     <path class="seen-edges" d={paths.strokes(drawn.seen_edges)}/>
-    if is_picking {
+    if has_picked_edges {
       <path class="picked-hidden" stroke-dasharray="2.2 2" d={paths.strokes(drawn.picked_hidden)}/>
       <path class="picked-seen" d={paths.strokes(drawn.picked_seen)}/>
     }
@@ -25,10 +25,10 @@ pub view Gem(drawn: Picture, color: Tint, picked: Int? = none) {
 
 // The faces of a crystal that's been opened up. Each has its own outline, since any may hide
 // another.
-pub view Leaves(panes: [Pane], color: Tint, picked: Int?, picked_edges: [Int]) {
+pub view Leaves(panes: [Pane], color: Tint, lit_family: Int?, picked_edges: [Int]) {
   <g class="leaves">
     for i, pane in panes key i {
-      <Tinted pane={pane} color={color} picked={picked}/>
+      <Tinted pane={pane} color={color} lit_family={lit_family}/>
       <path class="sheen" d="M{paths.points(pane.points)}Z"/>
       sides = pane.sides_among(picked_edges)
       if not sides.is_empty() { <path class="picked-seen" d={paths.strokes(sides)}/> }
@@ -36,23 +36,23 @@ pub view Leaves(panes: [Pane], color: Tint, picked: Int?, picked_edges: [Int]) {
   </g>
 }
 
-view Tinted(pane: Pane, color: Tint, picked: Int?) {
+view Tinted(pane: Pane, color: Tint, lit_family: Int?) {
   family = pane.facet.family
 
   <polygon
     class.front={pane.is_front}
-    class.dimmed={picked is some(other) and other != family}
+    class.dimmed={lit_family is some(lit) and lit != family}
     points={paths.points(pane.points)}
     fill="hsl({color.hue_of(family)} {color.saturation}% {pane.lightness.round_to(1)}%)"
   />
 }
 
-pub view Thumbnail(crystal: Recipe, picked: Int? = none) {
+pub view Thumbnail(crystal: Recipe, lit_family: Int? = none) {
   live drawn = crystal.cut().map(model => Picture(model, Camera {}))
 
   <svg class="thumbnail" viewBox="-102 -102 204 204" aria-hidden="true">
     if @drawn is some(drawn) {
-      <Gem drawn={drawn} color={crystal.tint} picked={picked}/>
+      <Gem drawn={drawn} color={crystal.tint} lit_family={lit_family}/>
     } else {
       <circle class="unclosed" r="70"/>
     }

@@ -52,11 +52,11 @@ pub view Specimen(model: Solid) {
       <Leaves
         panes={panes}
         color={bench.crystal.tint}
-        picked={bench.picked}
+        lit_family={bench.lit_family}
         picked_edges={goniometer.picked_edges}
       />
     } else {
-      <Gem drawn={@drawn} color={bench.crystal.tint} picked={bench.picked}/>
+      <Gem drawn={@drawn} color={bench.crystal.tint} lit_family={bench.lit_family}/>
       if turntable.shows_indices { <Labels panes={@drawn.panes}/> }
     }
   </svg>
