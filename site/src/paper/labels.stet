@@ -22,10 +22,7 @@ pub fn on_sheet(paper: Sheet, system: System) -> List<Label> {
 // The numbers are needed for gluing, so it's the label that gives way, or is left out.
 fn on_panel(panel: Panel, numbers: [Mark], system: System) -> Label? {
   symbol = "({forms.symbol(system, panel.facet.plane.facing)})"
-
-  // The points go round the other way on a mirrored sheet.
-  outline = Polygon(panel.points)
-  face = if outline.area() > 0.0 { outline } else { Polygon(panel.points.reversed()) }
+  face = panel.outline()
   taken = numbers.map(it => box(it.at, it.degrees, lettering.width(it.number), 0.8, it.size))
   size = try sizes.first_where(size => {
     needed = box(panel.center, 0.0, width(symbol), 1.2, size)

@@ -43,7 +43,12 @@ pub fn mirrored(paper: Sheet) -> Sheet {
 fn flip(point: V2) -> V2 { vec2(F64(room_width) - point.x, point.y) }
 
 fn flip_panel(panel: Panel) -> Panel {
-  Panel { ..panel, points: panel.points.map(flip), center: flip(panel.center) }
+  Panel {
+    ..panel,
+    points: panel.points.map(flip),
+    is_mirrored: not panel.is_mirrored,
+    center: flip(panel.center),
+  }
 }
 
 fn flip_line(line: Line) -> Line { Line { from: flip(line.from), to: flip(line.to) } }

@@ -68,6 +68,7 @@ fn expect_as_good(back: Sheet, front: Sheet, system: System) {
     expect ink(mark).points.all(it => Polygon(panel.points).holds(it))
   }
 
+  expect (back.panels + front.panels).all(it => it.outline().area() > 0.0)
   expect back.short_numbers() == front.short_numbers()
   expect labels.on_sheet(back, system).map(it => (it.face, it.symbol, it.size))
     == labels.on_sheet(front, system).map(it => (it.face, it.symbol, it.size))

@@ -6,8 +6,15 @@ import ./polygon { Polygon, V2 }
 import ./span { Frame }
 import ./tab { least_depth }
 
-// `room` is the clear radius around the center, where a label can go.
-pub data Panel { face: Int, facet: Facet, hinge: Int?, points: List<V2>, center: V2, room: F64 }
+// A face on the paper. Its points are in the order of the face's corners, so they look
+// counterclockwise, or clockwise if it's mirrored. `room` is the clear radius around the center,
+// where a label can go.
+pub data Panel { face: Int, facet: Facet, hinge: Int?, points: List<V2>, is_mirrored: Bool = false, center: V2, room: F64 }
+
+// A Polygon takes y to run up, and on a sheet it runs down, which swaps the two ways round.
+pub fn Panel.outline(self) -> Polygon {
+  Polygon(if @is_mirrored { @points } else { @points.reversed() })
+}
 
 pub data Line { from: V2, to: V2 }
 
