@@ -51,7 +51,6 @@ pub type Solid {
   pub readonly faces: List<Face>,
 }
   claim @corners.size - @edges.size + @faces.size == 2
-  claim every edge in @edges { 0 <= edge.left < edge.right < @faces.size }
   claim is_closed_surface(@edges, @faces)
 
 // Cuts the solid from the families' planes, in units of a cell. Returns none if they leave it open

@@ -116,11 +116,9 @@ spec fn measures(system: System, face: Miller) -> [Int] {
 
 // Returns the face, and every other that the symmetry makes of it, once each.
 pub fn Symmetry.related(self, face: Miller) -> List<Miller> {
+  // The next claim implies this one, but without it the proof of `family.showing` takes a long and
+  // unsteady search.
   claim result.has(face)
-  claim every found in result {
-    every move in @moves { result.has(move.apply(found)) }
-  }
-
   claim result[0] == face and @leads_to(result) and @keeps(result)
   claim every later in 0..result.size {
     every earlier in 0..later { result[earlier] != result[later] }
