@@ -14,6 +14,22 @@ test "the page opens on fluorite, and the shelf swaps it for another specimen" {
   expect tab.texts(css(".shelf [aria-pressed=true]")) == ["Pyrite"]
 }
 
+test "the README's example goes as it says" {
+  tab = open_tab("/")
+  expect tab.texts(css(".family h3")) == ["Cube \{100}", "Octahedron \{111}"]
+  expect tab.texts(css(".euler")) == ["24 corners − 36 edges + 14 faces = 2"]
+  tab.press_in(octahedron, "end")
+  expect tab.texts(css(".stage h2")) == ["Cube"] and tab.texts(css(".share"))[1] == "Grown out"
+  tab.press("home")
+  expect tab.texts(css(".stage h2")) == ["Octahedron"]
+  expect tab.texts(css(".euler")) == ["6 corners − 12 edges + 8 faces = 2"]
+  expect tab.texts(css(".tally")) == ["1 piece and 5 tabs, on 1 sheet"]
+  expect tab.is_enabled("Print") and tab.is_visible("80 mm from tip to tip")
+  tab.set_printing(true)
+  expect tab.texts(css(".printout .title")) == ["Octahedron, 80 mm · sheet 1 of 1"]
+  expect tab.count(css(".printout .panels polygon")) == 8 and tab.is_visible("50 mm")
+}
+
 test "one slider turns a cube into an octahedron" {
   tab = open_tab("/")
   tab.type(octahedron, "180")
